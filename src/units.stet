@@ -1,0 +1,58 @@
+// Masses count tenths and arms count thousandths, so that all arithmetic is exact (R1).
+
+pub const max_mass = 20_000_000
+pub const max_arm = 100_000_000
+
+pub type Mass = Int where 0 <= it <= max_mass
+pub type Arm = Int where -max_arm <= it <= max_arm
+
+// An aircraft's mass and moment at one step. Its CG is the exact fraction moment / mass.
+pub data State { mass: Int, moment: Int }
+
+// Returns moment / mass to the nearest integer, with ties away from zero (R11).
+pub fn rounded_cg(moment: Int, mass: Int) -> Int {
+  require mass > 0
+
+  // P5: the result fits, and no other integer that fits is as far from zero.
+  claim fits(result, moment, mass)
+  claim every other: Int {
+    if other != result and fits(other, moment, mass) { other.abs() < result.abs() }
+  }
+
+  quotient = moment / mass
+  remainder = (moment % mass).abs()
+  if remainder >= mass - remainder { quotient + moment.sign() } else { quotient }
+}
+
+spec fn fits(cg: Int, moment: Int, mass: Int) -> Bool { 2 * (cg * mass - moment).abs() <= mass }
+
+test rounded_cg {
+  0, 1   => 0
+  -2, 4  => -1
+  2, 4   => 1
+  -1, 4  => 0
+  5, 2   => 3
+  -5, 2  => -3
+  10, 3  => 3
+  -11, 3 => -4
+}
+
+pub fn mass_text(tenths: Size) -> Text { "{tenths / 10}.{tenths % 10}" }
+
+test mass_text {
+  0          => "0.0"
+  9          => "0.9"
+  20_000_000 => "2000000.0"
+}
+
+pub fn arm_text(thousandths: Int) -> Text {
+  sign = if thousandths < 0 { "-" } else { "" }
+  "{sign}{(thousandths / 1000).abs()}.{(thousandths % 1000).abs().zero_pad(3)}"
+}
+
+test arm_text {
+  0            => "0.000"
+  -1           => "-0.001"
+  2600         => "2.600"
+  -100_000_000 => "-100000.000"
+}
