@@ -8,13 +8,14 @@ type Relation = touches | counts | misses
 // P1. The answer follows R7 for any list of vertices, so it does for those that meet R8.
 pub fn contains(vertices: [Vertex], state: State) -> Bool {
   require state.mass > 0
-  claim result == is_inside(vertices, state)
+  claim result == is_inside(vertices, state.mass, state.moment)
 
+  spec point = point_of(state)
   var crossings = 0
   for at, from in vertices {
-    invariant every i in 0..at { not is_on_edge(vertices[i], after(vertices, i), state) }
+    invariant every i in 0..at { not is_on_edge(vertices[i], after(vertices, i), point) }
     invariant crossings
-      == range_list(0, at).count(i => edge_counts(vertices[i], after(vertices, i), state))
+      == range_list(0, at).count(i => edge_counts(vertices[i], after(vertices, i), point))
 
     to = vertices[if at + 1 < vertices.size { at + 1 } else { 0 }]
     match relate(from, to, state) {
@@ -29,8 +30,10 @@ pub fn contains(vertices: [Vertex], state: State) -> Bool {
 
 inline fn relate(from: Vertex, to: Vertex, state: State) -> Relation {
   require state.mass > 0
-  claim (result is :touches) == is_on_edge(from, to, state)
-  claim if result is not :touches { (result is :counts) == edge_counts(from, to, state) }
+  claim (result is :touches) == is_on_edge(from, to, point_of(state))
+  claim if result is not :touches {
+    (result is :counts) == edge_counts(from, to, point_of(state))
+  }
 
   (low, high) = if from.mass <= to.mass { (from, to) } else { (to, from) }
   mass = state.mass
@@ -56,9 +59,10 @@ inline fn relate(from: Vertex, to: Vertex, state: State) -> Relation {
 
 // The rest of this file is R7 in the spec's own terms, for the claims above.
 
-pub spec fn is_inside(vertices: [Vertex], state: State) -> Bool {
-  (any i in 0..vertices.size { is_on_edge(vertices[i], after(vertices, i), state) })
-    or range_list(0, vertices.size).count(i => edge_counts(vertices[i], after(vertices, i), state))
+pub spec fn is_inside(vertices: [Vertex], mass: Int, moment: Int) -> Bool {
+  point = point_at(mass, moment)
+  (any i in 0..vertices.size { is_on_edge(vertices[i], after(vertices, i), point) })
+    or range_list(0, vertices.size).count(i => edge_counts(vertices[i], after(vertices, i), point))
         % 2
       == 1
 }
@@ -69,25 +73,28 @@ spec fn after(vertices: [Vertex], i: Int) -> Vertex {
   if i == vertices.size - 1 { vertices[0] } else { vertices[i + 1] }
 }
 
-spec fn is_on_edge(a: Vertex, b: Vertex, state: State) -> Bool {
-  if not (min(a.mass, b.mass) <= state.mass <= max(a.mass, b.mass)) { return false }
-  if a.mass != b.mass {
-    return compare(crossing(a, b, state.mass), exact_cg(state)) == 0
-  }
+spec fn is_on_edge(a: Vertex, b: Vertex, point: Point) -> Bool {
+  if not (min(a.mass, b.mass) <= point.mass <= max(a.mass, b.mass)) { return false }
+  if a.mass != b.mass { return compare(crossing(a, b, point.mass), point.cg) == 0 }
 
-  compare(whole(min(a.arm, b.arm)), exact_cg(state)) <= 0
-    and compare(whole(max(a.arm, b.arm)), exact_cg(state)) >= 0
+  compare(whole(min(a.arm, b.arm)), point.cg) <= 0
+    and compare(whole(max(a.arm, b.arm)), point.cg) >= 0
 }
 
-spec fn edge_counts(a: Vertex, b: Vertex, state: State) -> Bool {
-  (a.mass > state.mass) != (b.mass > state.mass)
-    and compare(crossing(a, b, state.mass), exact_cg(state)) > 0
+spec fn edge_counts(a: Vertex, b: Vertex, point: Point) -> Bool {
+  (a.mass > point.mass) != (b.mass > point.mass)
+    and compare(crossing(a, b, point.mass), point.cg) > 0
 }
 
 spec data Fraction { top: Int, bottom: Int }
+spec data Point { cg: Fraction, mass: Int }
 
+spec fn point_at(mass: Int, moment: Int) -> Point {
+  Point { cg: Fraction { top: moment, bottom: mass }, mass }
+}
+
+spec fn point_of(state: State) -> Point { point_at(state.mass, state.moment) }
 spec fn whole(n: Int) -> Fraction { Fraction { top: n, bottom: 1 } }
-spec fn exact_cg(state: State) -> Fraction { Fraction { top: state.moment, bottom: state.mass } }
 
 // c1 + (c2 - c1)(m - m1) / (m2 - m1)
 spec fn crossing(a: Vertex, b: Vertex, mass: Int) -> Fraction {

@@ -1,0 +1,112 @@
+// Checks every step of a flight against its envelope (R6, R9, R10).
+import ./fuel { Burn, Takeoff, Tracker }
+import ./polygon { Vertex }
+import ./runs { Run }
+import ./units { Mass, State }
+
+// The steps run from 0 to last_step, which is the total burn.
+pub type Flight {
+  pub readonly envelope: List<Vertex>,
+  pub readonly takeoff: Takeoff,
+  pub readonly burns: List<Burn>,
+  pub readonly last_step: Mass,
+}
+  claim @last_step == fuel.total(@burns) and @last_step < @takeoff.mass
+
+pub fn Flight.new(take envelope: List<Vertex>, takeoff: Takeoff, take burns: List<Burn>) -> Flight {
+  proved require fuel.total(burns) < takeoff.mass
+
+  last_step = burns.sum(burn => burn.amount)
+  Flight { envelope, takeoff, burns, last_step }
+}
+
+pub data Position { state: State, is_inside: Bool }
+pub data Excursion { steps: Run, start: State }
+pub data Findings { takeoff: Position, landing: Position, excursions: List<Excursion> }
+
+pub fn Findings.is_inside(self) -> Bool { @excursions.is_empty() }
+
+pub fn Flight.check(self) -> Findings {
+  claim @is_position_at(0, result.takeoff) and @is_position_at(@last_step, result.landing)
+
+  // The excursions are exactly the longest runs of outside steps, in order.
+  claim every step in 0..=@last_step {
+    runs.covers(steps_of(result.excursions), step) == not @is_inside_at(step)
+  }
+
+  claim runs.are_apart(steps_of(result.excursions), @last_step + 1)
+  claim every excursion in result.excursions { @is_state_at(excursion.steps.from, excursion.start) }
+
+  // Nobody is cleared for a flight that leaves the envelope, or refused one that doesn't.
+  claim result.is_inside() == every step in 0..=@last_step { @is_inside_at(step) }
+
+  outside = runs.find_outside(@answers())
+  Findings {
+    takeoff: @position_at(0),
+    landing: @position_at(@last_step),
+    excursions: @excursions(outside),
+  }
+}
+
+fn Flight.position_at(self, step: Mass) -> Position {
+  proved require step <= @last_step
+  claim @is_position_at(step, result)
+
+  state = fuel.state_at(@takeoff, @burns, step)
+  Position { state, is_inside: polygon.contains(@envelope, state) }
+}
+
+// Returns whether each step is inside.
+fn Flight.answers(self) -> List<Bool> {
+  claim result.size == @last_step + 1
+  claim every step, answer in result { answer == @is_inside_at(step) }
+
+  var answers = List<Bool>(), tracker = Tracker.new(@takeoff, @burns)
+  for step in 0..@last_step + 1 {
+    invariant tracker.takeoff == @takeoff and tracker.burns == @burns and tracker.step <= step
+    invariant answers.size == step
+    invariant every earlier, answer in answers { answer == @is_inside_at(earlier) }
+
+    answers.push(polygon.contains(@envelope, tracker.advance_to(step)))
+  }
+
+  answers
+}
+
+fn Flight.excursions(self, outside: [Run]) -> List<Excursion> {
+  proved require runs.are_apart(outside, @last_step + 1)
+  claim steps_of(result) == outside
+  claim every excursion in result { @is_state_at(excursion.steps.from, excursion.start) }
+
+  var excursions = List<Excursion>(), tracker = Tracker.new(@takeoff, @burns)
+  for at, steps in outside {
+    invariant tracker.takeoff == @takeoff and tracker.burns == @burns
+    invariant tracker.step == if at == 0 { 0 } else { outside[at - 1].from }
+    invariant steps_of(excursions) == outside[..at]
+    invariant every excursion in excursions { @is_state_at(excursion.steps.from, excursion.start) }
+
+    excursions.push(Excursion { steps, start: tracker.advance_to(steps.from) })
+  }
+
+  excursions
+}
+
+spec fn steps_of(excursions: [Excursion]) -> [Run] { excursions.map(excursion => excursion.steps) }
+
+spec fn Flight.mass_at(self, step: Int) -> Int { @takeoff.mass - step }
+
+spec fn Flight.moment_at(self, step: Int) -> Int {
+  @takeoff.moment - fuel.burned_moment(@burns, step)
+}
+
+spec fn Flight.is_inside_at(self, step: Int) -> Bool {
+  polygon.is_inside(@envelope, @mass_at(step), @moment_at(step))
+}
+
+spec fn Flight.is_state_at(self, step: Int, state: State) -> Bool {
+  state.mass == @mass_at(step) and state.moment == @moment_at(step)
+}
+
+spec fn Flight.is_position_at(self, step: Int, position: Position) -> Bool {
+  @is_state_at(step, position.state) and position.is_inside == @is_inside_at(step)
+}
