@@ -1,0 +1,105 @@
+// Reads one line of input, with the checks that need no other line.
+import ./polygon { Vertex }
+import ./units { Arm, Mass, max_arm, max_mass }
+
+pub type Record =
+  | point(Vertex)
+  | load(name: Str, mass: Mass, arm: Arm)
+  | tank(name: Str, mass: Mass, arm: Arm)
+  | burn(name: Str, amount: Mass)
+
+pub table LineProblem | word: Str {
+  unknown_record      | "unknown-record"
+  missing_field       | "missing-field"
+  extra_field         | "extra-field"
+  bad_name            | "bad-name"
+  bad_number          | "bad-number"
+  range               | "range"
+  too_many_points     | "too-many-points"
+  duplicate_name      | "duplicate-name"
+  unknown_tank        | "unknown-tank"
+  overdrawn           | "overdrawn"
+}
+
+const max_name_bytes = 32
+const max_fields = 4
+const blank = ascii_set(" \t")
+const name_byte = ascii_set_where(c => c is 'a'..='z' | 'A'..='Z' | '0'..='9' | '_' | '-')
+
+// The line comes without its LF. Returns none if it has no fields.
+pub fn parse(line: [u8]) -> Record? {
+  (content, _) = (line.strip_suffix("\r") else line).cut('#')
+  match first_fields(content) {
+    [] => none
+    ["point", arm, mass] => :point(Vertex { arm: parse_arm(arm), mass: parse_mass(mass) })
+    ["load", name, mass, arm] => :load(parse_name(name), parse_mass(mass), parse_arm(arm))
+    ["tank", name, mass, arm] => :tank(parse_name(name), parse_mass(mass), parse_arm(arm))
+    ["burn", name, amount] => :burn(parse_name(name), parse_mass(amount))
+    ["point" | "burn", _, _, _, ..] | ["load" | "tank", _, _, _, _, ..] =>
+      fail LineProblem.extra_field
+    ["point" | "burn" | "load" | "tank", ..] => fail LineProblem.missing_field
+    else => fail LineProblem.unknown_record
+  }
+}
+
+// Stops at one more field than any record has, since a line may have millions.
+fn first_fields(content: [u8]) -> List<[u8]> {
+  var fields = List<[u8]>(), rest = content
+  while fields.size <= max_fields {
+    rest = rest[rest.skip(0, blank)..]
+    if rest.is_empty() { break }
+
+    end = rest.find_in(blank) else rest.size
+    fields.push(rest[..end])
+    rest = rest[end..]
+  }
+
+  fields
+}
+
+fn parse_name(field: [u8]) -> Str {
+  name = field.utf8() else fail LineProblem.bad_name
+  if name.size > max_name_bytes or not field.all(byte => name_byte.has(byte)) {
+    fail LineProblem.bad_name
+  }
+
+  name
+}
+
+fn parse_mass(field: [u8]) -> Mass { parse_unsigned(field, places: 1, limit: max_mass) }
+
+fn parse_arm(field: [u8]) -> Arm {
+  if field.strip_prefix("-") is some(digits) {
+    return -parse_unsigned(digits, places: 3, limit: max_arm)
+  }
+
+  parse_unsigned(field, places: 3, limit: max_arm)
+}
+
+// Reads a decimal with up to this many places, as a count of its last place.
+fn parse_unsigned(field: [u8], places: u8, limit: u32) -> Int {
+  claim if succeeds { 0 <= result <= limit }
+
+  (whole, after_point) = field.cut('.')
+  fraction = after_point else "0".bytes
+  if not is_digits(whole) or not is_digits(fraction) or fraction.size > places {
+    fail LineProblem.bad_number
+  }
+
+  var value: u32 = 0
+  for digit in whole { value = append_digit(value, digit, limit) }
+  for place in 0..places {
+    value = append_digit(value, fraction.get(place) else '0', limit)
+  }
+
+  value
+}
+
+fn is_digits(field: [u8]) -> Bool { not field.is_empty() and field.all(byte => byte.is_digit()) }
+
+// More digits never make a number smaller, so it's out of range as soon as its start is.
+fn append_digit(value: u32, digit: u8, limit: u32) -> u32 {
+  longer = Int(value) * 10 + (digit - '0')
+  if longer > limit { fail LineProblem.range }
+  u32(longer)
+}

@@ -1,0 +1,59 @@
+test "each record is read in tenths and thousandths" {
+  expect parse("point -2.4 500") == :point(Vertex { arm: -2400, mass: 5000 })
+  expect parse("load Pilot_1 80.5 0.125") == :load("Pilot_1", 805, 125)
+  expect parse("tank - 007 -0") == :tank("-", 70, 0)
+  expect parse("burn main 0.1") == :burn("main", 1)
+}
+
+test "blanks, a comment and one CR are ignored" {
+  expect parse(each("", " \t", "\r", "# point", " #\r\r")) is none
+  expect parse(each("\t burn \t a  1 ", "burn a 1#2", "burn a 1\r", "burn a 1 \r"))
+    == :burn("a", 10)
+  expect parse(concat(["burn a 1 #", [0xff, 0]])) == :burn("a", 10)
+}
+
+test "any other CR or control byte is part of a field" {
+  expect parse(
+    each("burn a 1\r\r", "burn a 1\r ", "burn a 1\r#", "burn a 1\u{c}")
+  ) fails :bad_number
+  expect parse(each("\r\r", "\u{feff}burn a 1", "burn\u{b}a 1")) fails :unknown_record
+}
+
+test "the keyword is checked first, then the count of fields, then each field from the left" {
+  expect parse(each("Point 1 1", "points", "x 1 2 3 4 5 6")) fails :unknown_record
+  expect parse(each("point", "point x", "load ! x", "tank a 1", "burn !")) fails :missing_field
+  expect parse(
+    each("point x 1 1", "load ! 1 1 1", "tank a 1 1 1 1 1", "burn a 1 1")
+  ) fails :extra_field
+  expect parse(each("load ! x x", "tank ! x x", "burn ! x")) fails :bad_name
+  expect parse(each("load a x 100001", "point x 2000001")) fails :bad_number
+  expect parse(each("load a 2000001 x", "tank a 2000001 x", "point 100001 x")) fails :range
+}
+
+test "a name has up to 32 ASCII letters, digits, underscores and hyphens" {
+  longest = "aZ9_".repeat(8)
+  expect parse("burn {longest} 1") == :burn(longest, 10)
+  expect parse("burn {longest}a 1") fails :bad_name
+  expect parse(each("burn é 1", "burn a.b 1")) fails :bad_name
+  expect parse(concat(["burn ", [0xff], " 1"])) fails :bad_name
+}
+
+test "malformed numbers are refused, however large" {
+  expect parse_mass(
+    each("-0", "+1", ".5", "5.", "1.25", "1e3", "1_0", "1.2.3", "99999999999999999999x")
+  ) fails :bad_number
+  expect parse_arm(
+    each("-", "--1", "+1", "-.5", "5.", "1.0000", "1.-1", "9999999.9999")
+  ) fails :bad_number
+}
+
+test "numbers reach their limits and no further" {
+  expect parse_mass("{"0".repeat(100)}2000000.0") == max_mass
+  expect parse_arm("100000.000") == max_arm and parse_arm("-100000") == -max_arm
+  expect parse_mass(each("2000000.1", "4294967296", "18446744073709551616")) fails :range
+  expect parse_arm(each("100000.001", "-100000.001", "-100001")) fails :range
+}
+
+test "what's printed reads back the same" (mass: Mass, arm: Arm) {
+  expect parse("load a {units.mass_text(mass)} {units.arm_text(arm)}") == :load("a", mass, arm)
+}
