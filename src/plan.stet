@@ -1,0 +1,109 @@
+// Gathers the records, with the checks that need more than one line, and makes a flight of them.
+import ./envelope
+import ./flight { Flight }
+import ./fuel { Burn, Takeoff }
+import ./polygon { Vertex }
+import ./records { LineProblem, Record }
+import ./units { Arm, Mass, max_arm, max_mass }
+
+pub table PlanProblem | word: Str {
+  missing_envelope    | "missing-envelope"
+  short_envelope      | "short-envelope"
+  bad_envelope        | "bad-envelope"
+  no_mass             | "no-mass"
+  too_heavy           | "too-heavy"
+}
+
+// A load or a tank. `remaining` is what the burns so far have left of its mass.
+data Item { mass: Mass, arm: Arm, is_tank: Bool, remaining: Mass }
+
+pub type Plan {
+  vertices: List<Vertex> = [],
+  items: Map<Text, Item> = Map(),
+  burns: List<Burn> = [],
+}
+  claim @vertices.size <= envelope.max_vertices
+  // All the fuel that's burned came out of a tank that held it.
+  claim fuel.total(@burns) + @items.values().sum(item => item.remaining)
+    == @items.values().sum(item => item.mass)
+  claim every _, item in @items { item.is_tank or item.remaining == item.mass }
+
+pub fn Plan.new() -> Plan { Plan {} }
+
+pub fn Plan.add(edit self, record: Record) {
+  match record {
+    :point(vertex) => @add_vertex(vertex)
+    :load(name, mass, arm) => @add_item(name, Item { mass, arm, is_tank: false, remaining: mass })
+    :tank(name, mass, arm) => @add_item(name, Item { mass, arm, is_tank: true, remaining: mass })
+    :burn(name, amount) => @add_burn(name, amount)
+  }
+}
+
+fn Plan.add_vertex(edit self, vertex: Vertex) {
+  if @vertices.size == envelope.max_vertices { fail LineProblem.too_many_points }
+  @vertices.push(vertex)
+}
+
+fn Plan.add_item(edit self, name: Str, item: Item) {
+  proved require item.remaining == item.mass
+
+  if @items.has(name) { fail LineProblem.duplicate_name }
+  @items[name] = item
+}
+
+fn Plan.add_burn(edit self, name: Str, amount: Mass) {
+  claim succeeds
+    == ((old @items).get(name) is some(tank) and tank.is_tank and amount <= tank.remaining)
+
+  edit tank = @items.get(name) else fail LineProblem.unknown_tank
+  if not tank.is_tank { fail LineProblem.unknown_tank }
+
+  draw = fuel.draw(tank.remaining, amount)
+  if not draw.is_allowed { fail LineProblem.overdrawn }
+  tank.remaining = draw.remaining
+
+  // A zero burn changes nothing (R3), and there may be any number of them.
+  if amount > 0 { @burns.push(Burn { amount, arm: tank.arm }) }
+}
+
+pub fn Plan.finish(take self) -> Flight {
+  // R2.
+  claim if succeeds {
+    result.takeoff.mass == (old @items).values().sum(item => item.mass)
+      and result.takeoff.moment == (old @items).values().sum(item => item.mass * item.arm)
+  }
+
+  claim if succeeds {
+    result.envelope == old @vertices and result.burns == old @burns
+  }
+
+  if @vertices.is_empty() { fail PlanProblem.missing_envelope }
+  if @vertices.size < envelope.min_vertices { fail PlanProblem.short_envelope }
+  if not envelope.is_simple(@vertices) { fail PlanProblem.bad_envelope }
+
+  items = @items.values()
+  if items.all(item => item.remaining == 0) { fail PlanProblem.no_mass }
+  takeoff = add_up(items) else fail PlanProblem.too_heavy
+  Flight.new(@vertices, takeoff, @burns)
+}
+
+// Returns none as soon as the mass passes its limit, since the moment could overflow after that.
+fn add_up(items: [Item]) -> Takeoff? {
+  claim (result is none) == (items.sum(item => item.mass) > max_mass)
+  claim if result is some(takeoff) {
+    takeoff.mass == items.sum(item => item.mass)
+      and takeoff.moment == items.sum(item => item.mass * item.arm)
+  }
+
+  var mass: Mass = 0, moment = 0
+  for at, item in items {
+    invariant mass == items[..at].sum(each => each.mass)
+    invariant moment == items[..at].sum(each => each.mass * each.arm)
+    invariant moment.abs() <= mass * max_arm
+
+    mass = try Mass.of(mass + item.mass)
+    moment += item.mass * item.arm
+  }
+
+  Takeoff { mass, moment }
+}

@@ -1,0 +1,54 @@
+const triangle = "point 0 0\npoint 2 0\npoint 1 5\n"
+
+fn read(input: Str) -> Flight {
+  var plan = Plan.new()
+  for line in input.lines() {
+    if records.parse(line) is some(record) { plan.add(record) }
+  }
+
+  plan.finish()
+}
+
+test "takeoff adds up every load and tank, and burns keep their order and their tanks' arms" {
+  found =
+    read("tank a 2 -1\nburn a 1\nload A 3 2\ntank b 1 4\nburn b 1\nburn a 0\nburn a 1\n{triangle}")
+  expect found.takeoff == Takeoff { mass: 60, moment: 80_000 }
+  expect found.burns.map(burn => (burn.amount, burn.arm)) == [(10, -1000), (10, 4000), (10, -1000)]
+}
+
+test "loads and tanks share one set of names" {
+  expect read("{each("load", "tank")} a 0 0\n{each("load", "tank")} a 1 1") fails :duplicate_name
+}
+
+test "a burn needs an earlier tank that still holds enough" {
+  expect read(
+    each("burn a 0\ntank a 1 1", "load a 1 1\nburn a 2", "tank A 1 1\nburn a 1")
+  ) fails :unknown_tank
+  expect read("tank a 10 1\ntank b 10 1\nburn a 6\nburn a 4.1") fails :overdrawn
+}
+
+test "an envelope has 3 to 100 vertices" {
+  var hundred = "load a 1 1\n"
+  for i in 0..100 { hundred.add("point {i} {i * i}\n") }
+
+  expect read(hundred).envelope.size == 100
+  expect read("{hundred}point 0 1") fails :too_many_points
+  expect read("{hundred}point 0 x") fails :bad_number
+  expect read("load a 1 1") fails :missing_envelope
+  expect read(each("point 0 0", "point 0 0\npoint 0 0")) fails :short_envelope
+}
+
+test "the envelope is checked first, then the landing mass, then the takeoff mass" {
+  heavy = "tank a 2000000 1\ntank b 0.1 1\nburn a 2000000\n"
+  expect read("{triangle}point 0 0\n{heavy}burn b 0.1") fails :bad_envelope
+  expect read("{triangle}{heavy}burn b 0.1") fails :no_mass
+  expect read("{triangle}{heavy}") fails :too_heavy
+  expect read(each(triangle, "{triangle}load a 0 1")) fails :no_mass
+  expect read("{triangle}load a 1999999.9 1\nload b 0.1 1").takeoff.mass == max_mass
+}
+
+test "loads whose moment would pass 64 bits are just too heavy" {
+  var input = Text(triangle)
+  for i in 0..5000 { input.add("load l{i} 2000000 100000\n") }
+  expect read(input) fails :too_heavy
+}
