@@ -3,7 +3,7 @@ import ./envelope
 import ./flight { Flight }
 import ./fuel { Burn, Takeoff }
 import ./polygon { Vertex }
-import ./records { LineProblem, Record }
+import ./records { LineProblem }
 import ./units { Arm, Mass, max_arm, max_mass }
 
 pub table PlanProblem | word: Str {
@@ -30,7 +30,8 @@ pub type Plan {
 
 pub fn Plan.new() -> Plan { Plan {} }
 
-pub fn Plan.add(edit self, record: Record) {
+pub fn Plan.add_line(edit self, line: [u8]) {
+  record = records.parse(line) else return
   match record {
     :point(vertex) => @add_vertex(vertex)
     :load(name, mass, arm) => @add_item(name, Item { mass, arm, is_tank: false, remaining: mass })

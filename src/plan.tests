@@ -2,10 +2,7 @@ const triangle = "point 0 0\npoint 2 0\npoint 1 5\n"
 
 fn read(input: Str) -> Flight {
   var plan = Plan.new()
-  for line in input.lines() {
-    if records.parse(line) is some(record) { plan.add(record) }
-  }
-
+  for line in input.lines() { plan.add_line(line) }
   plan.finish()
 }
 
