@@ -1,5 +1,7 @@
 // These tests run the real main on a simulated machine.
+import random
 import server/scenarios { CommandResult, run_command, start_command, write_file }
+import ./model { Case, Point }
 
 fn with_tool(scene: fn()) { scenarios.run(main, autostart: false, scene) }
 
@@ -118,5 +120,108 @@ test "output that can't be written" with scenarios {
     process.close_output()
     expect process.wait_for_exit(1m) == 2
     expect process.stderr() == "error: unwritable\n"
+  })
+}
+
+// Returns a jagged outline, with arms from -6 to 6 and masses from 0 to 40. Its two sides never
+// meet, so it's always valid. On so small a grid, steps often fall exactly on an edge.
+fn random_corners(edit rng: random.Rng) -> List<Point> {
+  is_upright = rng.below(2) == 0
+  (length, max_gap) = if is_upright { (40, 10) } else { (12, 3) }
+  var near = List<Point>(), far = List<Point>(), along = rng.below(3)
+  while along <= length {
+    if is_upright {
+      middle = rng.below(5) - 2
+      near.push(Point { arm: middle - rng.below(5), mass: along })
+      far.push(Point { arm: middle + 1 + rng.below(4), mass: along })
+    } else {
+      low = rng.below(20)
+      near.push(Point { arm: along - 6, mass: low })
+      far.push(Point { arm: along - 6, mass: low + 1 + rng.below(21) })
+    }
+
+    along += 1 + rng.below(max_gap)
+  }
+
+  near + far.reversed()
+}
+
+fn random_case(edit rng: random.Rng) -> Case {
+  // The larger scales reach the spec's limits, where products pass 64 bits.
+  arm_scale = [1, 1000, 12_500_000][rng.below(3)]
+  mass_scale = [1, 1, 3, 450_000][rng.below(4)]
+
+  var case = Case { corners: [], loads: [], tanks: [], burns: [] }
+  for corner in random_corners(edit rng) {
+    case.corners.push(Point { arm: corner.arm * arm_scale, mass: corner.mass * mass_scale })
+  }
+
+  for _ in 0..1 + rng.below(2) {
+    case.loads.push(Point {
+      arm: (rng.below(9) - 4) * arm_scale,
+      mass: (1 + rng.below(4)) * mass_scale,
+    })
+  }
+
+  for _ in 0..1 + rng.below(3) {
+    case.tanks.push(Point {
+      arm: (rng.below(17) - 8) * arm_scale,
+      mass: rng.below(13) * mass_scale,
+    })
+  }
+
+  var remaining = case.tanks.map(tank => tank.mass)
+  for _ in 0..rng.below(10) {
+    tank = rng.below(remaining.size)
+    amount = min(rng.below(12), remaining[tank])
+    remaining[tank] -= amount
+    case.burns.push((tank, amount))
+  }
+
+  case
+}
+
+test "P6: output agrees with the model, with the vertices reversed or rotated too" (seed: u32)
+    with scenarios {
+  var rng = random.new(seed)
+  cases = List.filled_by(5, _ => random_case(edit rng))
+  with_tool(
+    () => for case in cases {
+      stdout = case.output()
+      exit_code: u8 = if stdout.ends_with("verdict inside\n") { 0 } else { 1 }
+      turn = seed % case.corners.size
+      rotated = case.corners[turn..] + case.corners[..turn]
+      for corners in [case.corners, case.corners.reversed(), rotated] {
+        expect run_command("", input: Case { ..case, corners }.input())
+          == CommandResult { exit_code, stdout }
+      }
+    }
+  )
+}
+
+fn expect_report_or_refusal(input: [u8]) {
+  ran = run_command("", input: input)
+  if ran.exit_code == 2 {
+    expect ran.stdout == "" and ran.stderr.starts_with("error") and ran.stderr.count("\n") == 1
+  } else {
+    expect ran.exit_code == 0 or ran.exit_code == 1
+    expect ran.stderr == ""
+    expect ran.stdout.ends_with(["verdict inside\n", "verdict outside\n"][ran.exit_code])
+  }
+}
+
+test "P7: any bytes get a report or one error line" (input: List<u8>) with scenarios {
+  with_tool(() => expect_report_or_refusal(input))
+}
+
+test "P7: so does a valid input with one byte changed, or cut short" (position: u16, byte: u8)
+    with scenarios {
+  valid = "{aircraft}load tail 0.5 -1.125\r\nburn fwd 10\nburn aft 9.9\n"
+  at = position % valid.size
+  with_tool(() => {
+    expect_report_or_refusal(valid.bytes[..at])
+    for replacement in [byte, '9', '-', '.', ' ', '\n'] {
+      expect_report_or_refusal(concat([valid.bytes[..at], [replacement], valid.bytes[at + 1..]]))
+    }
   })
 }

@@ -1,0 +1,104 @@
+// A slow model of the spec, for P6. It uses none of the program's code.
+
+// The denominator is positive. Reducing keeps the model's numbers within an i128.
+data Fraction { top: i128, bottom: i128 }
+
+fn fraction(top: i128, bottom: i128) -> Fraction {
+  var a = top.abs(), b = bottom.abs()
+  while b != 0 { (a, b) = (b, a % b) }
+  Fraction { top: top * bottom.sign() / a, bottom: bottom.abs() / a }
+}
+
+fn Fraction.plus(self, n: Int) -> Fraction { fraction(@top + n * @bottom, @bottom) }
+fn Fraction.exceeds(self, other: Fraction) -> Bool { @top * other.bottom > other.top * @bottom }
+
+// Masses are in tenths, and arms in thousandths.
+pub data Point { arm: Int, mass: Int }
+
+// `burns` has a tank's position in `tanks`, and an amount.
+pub data Case {
+  corners: List<Point>,
+  loads: List<Point>,
+  tanks: List<Point>,
+  burns: List<(Int, Int)>,
+}
+
+fn is_inside(corners: [Point], cg: Fraction, mass: Int) -> Bool {
+  var count = 0
+  for i, a in corners {
+    b = corners[(i + 1) % corners.size]
+    if a.mass == b.mass {
+      (left, right) = (fraction(min(a.arm, b.arm), 1), fraction(max(a.arm, b.arm), 1))
+      if mass == a.mass and not left.exceeds(cg) and not cg.exceeds(right) { return true }
+      continue
+    }
+
+    crossing = fraction((b.arm - a.arm) * (mass - a.mass), b.mass - a.mass).plus(a.arm)
+    if crossing == cg and min(a.mass, b.mass) <= mass <= max(a.mass, b.mass) { return true }
+    if (a.mass > mass) != (b.mass > mass) and crossing.exceeds(cg) { count += 1 }
+  }
+
+  count % 2 == 1
+}
+
+fn decimal(units: Int, places: Int) -> Text {
+  var digits = units.abs().zero_pad(places + 1)
+  digits.insert(digits.size - places, ".")
+  if units < 0 { "-{digits}" } else { digits }
+}
+
+data Step { text: Text, is_inside: Bool }
+
+fn weigh(corners: [Point], aboard: [Point]) -> Step {
+  mass = aboard.sum(item => item.mass)
+  cg = fraction(aboard.sum(item => item.mass * item.arm), mass)
+  rounded = Int(cg.top.sign() * ((2 * cg.top.abs() + cg.bottom) / (2 * cg.bottom)))
+  Step { text: "{decimal(mass, 1)} {decimal(rounded, 3)}", is_inside: is_inside(corners, cg, mass) }
+}
+
+fn word(is_in: Bool) -> Str {
+  if is_in { "inside" } else { "outside" }
+}
+
+// Takes each tenth out of its tank, and weighs the whole aircraft again.
+pub fn Case.output(self) -> Text {
+  var tanks = copy @tanks
+  var steps: List<Step> = [weigh(@corners, @loads + tanks)]
+  for (tank, amount) in @burns {
+    for _ in 0..amount {
+      tanks[tank].mass -= 1
+      steps.push(weigh(@corners, @loads + tanks))
+    }
+  }
+
+  last = steps.size - 1
+  var output = "takeoff {steps[0].text} {word(steps[0].is_inside)}\n"
+  output.add("landing {steps[last].text} {word(steps[last].is_inside)}\n")
+  for from, step in steps {
+    if step.is_inside or (from > 0 and not steps[from - 1].is_inside) { continue }
+
+    var to = from
+    while to < last and not steps[to + 1].is_inside { to += 1 }
+    output.add("excursion {decimal(from, 1)} {decimal(to, 1)} {step.text}\n")
+  }
+
+  "{output}verdict {word(steps.all(step => step.is_inside))}\n"
+}
+
+pub fn Case.input(self) -> Text {
+  var input = ""
+  for i, tank in @tanks {
+    input.add("tank t{i} {decimal(tank.mass, 1)} {decimal(tank.arm, 3)}\n")
+  }
+
+  for corner in @corners {
+    input.add("point {decimal(corner.arm, 3)} {decimal(corner.mass, 1)}\n")
+  }
+
+  for (tank, amount) in @burns { input.add("burn t{tank} {decimal(amount, 1)}\n") }
+  for i, load in @loads {
+    input.add("load l{i} {decimal(load.mass, 1)} {decimal(load.arm, 3)}\n")
+  }
+
+  input
+}
