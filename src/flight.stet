@@ -20,8 +20,8 @@ pub fn Flight.new(take envelope: List<Vertex>, takeoff: Takeoff, take burns: Lis
   Flight { envelope, takeoff, burns, last_step }
 }
 
-pub data Position { state: State, is_inside: Bool }
-pub data Excursion { steps: Run, start: State }
+pub data Position { state: State, is_inside: Bool } where state.mass > 0
+pub data Excursion { steps: Run, start: State } where start.mass > 0
 pub data Findings { takeoff: Position, landing: Position, excursions: List<Excursion> }
 
 pub fn Findings.is_inside(self) -> Bool { @excursions.is_empty() }

@@ -49,6 +49,7 @@ pub type Tracker {
   claim @passed <= @burns.size and @passed_mass <= @step
   claim @passed_mass == total(@burns[..@passed])
   claim @passed_moment == whole_moment(@burns[..@passed])
+  claim @passed_moment.abs() <= @passed_mass * max_arm
 
 pub fn Tracker.new(takeoff: Takeoff, burns: [Burn]) -> Tracker { Tracker { takeoff, burns } }
 

@@ -2,6 +2,8 @@
 //
 // Follows an aircraft's mass and CG from takeoff to landing, and reports each stretch outside its
 // envelope. This is the only module that reads or writes anything.
+must only panic explicitly
+
 import io
 import system
 import ./flight { Flight }

@@ -99,6 +99,8 @@ fn is_digits(field: [u8]) -> Bool { not field.is_empty() and field.all(byte => b
 
 // More digits never make a number smaller, so it's out of range as soon as its start is.
 fn append_digit(value: u32, digit: u8, limit: u32) -> u32 {
+  require digit.is_digit()
+
   longer = Int(value) * 10 + (digit - '0')
   if longer > limit { fail LineProblem.range }
   u32(longer)

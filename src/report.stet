@@ -27,6 +27,8 @@ fn position_text(position: Position) -> Text {
 }
 
 fn state_text(state: State) -> Text {
+  require state.mass > 0
+
   "{mass_text(state.mass)} {arm_text(rounded_cg(state.moment, state.mass))}"
 }
 

@@ -37,7 +37,11 @@ test rounded_cg {
   -11, 3 => -4
 }
 
-pub fn mass_text(tenths: Size) -> Text { "{tenths / 10}.{tenths % 10}" }
+pub fn mass_text(tenths: Int) -> Text {
+  require tenths >= 0
+
+  "{tenths / 10}.{tenths % 10}"
+}
 
 test mass_text {
   0          => "0.0"
