@@ -1,0 +1,53 @@
+#!/bin/sh
+# Runs the built program, $PROGRAM, on the longest flight, and on very large inputs and reports.
+set -eu
+
+# Takes the exit code to expect. The file `in` has the input, and `expected` has the output.
+check() {
+  code=0
+  "$PROGRAM" in > out || code=$?
+  [ "$code" = "$1" ] || { echo "expected exit code $1, but got $code"; exit 1; }
+  cmp expected out
+}
+
+# The most steps, with the most vertices, and arms at their limit. The right side is a saw whose
+# teeth reach the aircraft's arm at every 40000 of mass, and the flight is outside between them.
+awk 'BEGIN {
+  for (i = 0; i <= 97; i++) print "point", (i % 2 ? 99999 : 100000), 2000000 - 20000 * i
+  print "point -100000 0\npoint -100000 2000000"
+  print "load a 0.1 100000\ntank t 1999999.9 100000\nburn t 1999999.9"
+}' > in
+awk 'BEGIN {
+  print "takeoff 2000000.0 100000.000 inside\nlanding 0.1 100000.000 outside"
+  for (at = 0; at <= 1920000; at += 40000) {
+    to = at == 1920000 ? 1999999 : at + 39999
+    printf "excursion %d.1 %d.9 %d.9 100000.000\n", at, to, 1999999 - at
+  }
+  print "verdict outside"
+}' > expected
+check 1
+
+# A million burns, which take the CG just over the right edge and back each time.
+awk 'BEGIN {
+  print "point -1 0\npoint 0 0\npoint 0 200000\npoint -1 200000"
+  print "load a 1 0\ntank fwd 50000 -0.001\ntank aft 50000 0.001"
+  for (i = 0; i < 500000; i++) print "burn fwd 0.1\nburn aft 0.1"
+}' > in
+awk 'BEGIN {
+  print "takeoff 100001.0 0.000 inside\nlanding 1.0 0.000 inside"
+  for (k = 1; k < 1000000; k += 2)
+    printf "excursion %.1f %.1f %.1f 0.000\n", k / 10, k / 10, 100001 - k / 10
+  print "verdict outside"
+}' > expected
+check 1
+
+# Half a million loads, and a line of 40 MB that's mostly leading zeros and a comment.
+{
+  printf 'point -1 0\npoint 1 0\npoint 0 2000000\nload long '
+  head -c 20000000 /dev/zero | tr '\0' 0
+  printf '1 0 #'
+  head -c 20000000 /dev/zero
+  awk 'BEGIN { for (i = 0; i < 500000; i++) printf "\nload l%d 0.1 0", i }'
+} > in
+printf 'takeoff 50001.0 0.000 inside\nlanding 50001.0 0.000 inside\nverdict inside\n' > expected
+check 0
