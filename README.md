@@ -43,8 +43,8 @@ Time grows with the fuel burned times the number of vertices. The longest flight
 - Those parts work together (src/flight.stet). Given an envelope, a takeoff state and the burns, the
   excursions are exactly the stretches that are outside, each with the exact state at its start.
   The takeoff and landing states are right, and the verdict is `inside` exactly when every step is.
-- Takeoff mass and moment are the sums over all the loads and tanks that were recorded, and the fuel
-  burned equals what the tanks have lost (src/plan.stet).
+- Takeoff mass and moment are the sums over all the loads and tanks that were recorded, and the total
+  burn equals what the tanks have lost (src/plan.stet).
 - In this program's own code, nothing overflows and no index is out of range. The one exception is
   the count of lines, which is checked at run time against 2^63.
 

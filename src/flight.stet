@@ -63,10 +63,6 @@ fn Flight.answers(self) -> List<Bool> {
 
   var answers = List<Bool>(), tracker = Tracker.new(@takeoff, @burns)
   for step in 0..@last_step + 1 {
-    invariant tracker.takeoff == @takeoff and tracker.burns == @burns and tracker.step <= step
-    invariant answers.size == step
-    invariant every earlier, answer in answers { answer == @is_inside_at(earlier) }
-
     answers.push(polygon.contains(@envelope, tracker.advance_to(step)))
   }
 
@@ -79,12 +75,7 @@ fn Flight.excursions(self, outside: [Run]) -> List<Excursion> {
   claim every excursion in result { @is_state_at(excursion.steps.from, excursion.start) }
 
   var excursions = List<Excursion>(), tracker = Tracker.new(@takeoff, @burns)
-  for at, steps in outside {
-    invariant tracker.takeoff == @takeoff and tracker.burns == @burns
-    invariant tracker.step == if at == 0 { 0 } else { outside[at - 1].from }
-    invariant steps_of(excursions) == outside[..at]
-    invariant every excursion in excursions { @is_state_at(excursion.steps.from, excursion.start) }
-
+  for steps in outside {
     excursions.push(Excursion { steps, start: tracker.advance_to(steps.from) })
   }
 

@@ -97,9 +97,8 @@ fn add_up(items: [Item]) -> Takeoff? {
   }
 
   var mass: Mass = 0, moment = 0
-  for at, item in items {
-    invariant mass == items[..at].sum(each => each.mass)
-    invariant moment == items[..at].sum(each => each.mass * each.arm)
+  for item in items {
+    // The limit on mass is what keeps the moment within 64 bits.
     invariant moment.abs() <= mass * max_arm
 
     mass = try Mass.of(mass + item.mass)

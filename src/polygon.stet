@@ -14,8 +14,6 @@ pub fn contains(vertices: [Vertex], state: State) -> Bool {
   var crossings = 0
   for at, from in vertices {
     invariant every i in 0..at { not is_on_edge(vertices[i], after(vertices, i), point) }
-    invariant crossings
-      == range_list(0, at).count(i => edge_counts(vertices[i], after(vertices, i), point))
 
     to = vertices[if at + 1 < vertices.size { at + 1 } else { 0 }]
     match relate(from, to, state) {

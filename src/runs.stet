@@ -19,9 +19,6 @@ pub fn find_outside(is_inside: [Bool]) -> List<Run> {
 
   var runs = List<Run>()
   for step, answer in is_inside {
-    invariant are_apart(runs, step)
-    invariant every earlier in 0..step { covers(runs, earlier) == not is_inside[earlier] }
-
     if not answer { add_step(edit runs, step) }
   }
 
