@@ -1,4 +1,5 @@
 // Reads one line of input, with the checks that need no other line.
+import ./grammar
 import ./polygon { Vertex }
 import ./units { Arm, Mass, max_arm, max_mass }
 
@@ -66,9 +67,17 @@ fn parse_name(field: [u8]) -> Str {
   name
 }
 
-fn parse_mass(field: [u8]) -> Mass { parse_unsigned(field, places: 1, limit: max_mass) }
+fn parse_mass(field: [u8]) -> Mass {
+  claim if succeeds { result == grammar.mass(field) }
+  claim if fails problem { grammar.mass(field) fails problem }
+
+  parse_unsigned(field, places: 1, limit: max_mass)
+}
 
 fn parse_arm(field: [u8]) -> Arm {
+  claim if succeeds { result == grammar.arm(field) }
+  claim if fails problem { grammar.arm(field) fails problem }
+
   if field.strip_prefix("-") is some(digits) {
     return -parse_unsigned(digits, places: 3, limit: max_arm)
   }
@@ -78,7 +87,15 @@ fn parse_arm(field: [u8]) -> Arm {
 
 // Reads a decimal with up to this many places, as a count of its last place.
 fn parse_unsigned(field: [u8], places: u8, limit: u32) -> Int {
+  proved require places == 1 or places == 3
   claim if succeeds { 0 <= result <= limit }
+  claim if not grammar.is_decimal(field, places) {
+    fails :bad_number
+  } else if grammar.value_of(field, places) > limit {
+    fails :range
+  } else {
+    succeeds and result == grammar.value_of(field, places)
+  }
 
   (whole, after_point) = field.cut('.')
   fraction = after_point else "0".bytes
@@ -87,8 +104,21 @@ fn parse_unsigned(field: [u8], places: u8, limit: u32) -> Int {
   }
 
   var value: u32 = 0
-  for digit in whole { value = append_digit(value, digit, limit) }
+  for at, digit in whole {
+    invariant value == value_of_digits(whole[..at], 10) and value <= limit
+
+    proof valued_on(whole, 10, at + 1)
+    value = append_digit(value, digit, limit)
+  }
+
   for place in 0..places {
+    invariant value <= limit
+    invariant value
+      == value_of_digits(whole, 10) * grammar.ten_to(place)
+        + value_of_digits(fraction[..min(place, fraction.size)], 10) * grammar.ten_to(
+          place - fraction.size
+        )
+
     value = append_digit(value, fraction.get(place) else '0', limit)
   }
 
