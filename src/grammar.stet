@@ -2,6 +2,68 @@
 // shares no helper or limit with the parser, so that one slip can't change both.
 import ./records { LineProblem }
 
+// A record, as a proof holds it.
+pub spec type Entry =
+  | point(arm: Int, mass: Int)
+  | load(name: List<u8>, mass: Int, arm: Int)
+  | tank(name: List<u8>, mass: Int, arm: Int)
+  | burn(name: List<u8>, amount: Int)
+
+// The line comes without its LF. Returns none if it has no fields.
+pub spec fn entry(line: [u8]) -> Entry? fails LineProblem {
+  fields = fields_of(content_of(line))
+  keyword = fields.first() else return none
+  size = record_size(keyword) else fail :unknown_record
+  if fields.size < size { fail :missing_field }
+  if fields.size > size { fail :extra_field }
+
+  if keyword == "point" { return :point(arm(fields[1]), mass(fields[2])) }
+  if keyword == "load" {
+    return :load(name(fields[1]), mass(fields[2]), arm(fields[3]))
+  }
+
+  if keyword == "tank" {
+    return :tank(name(fields[1]), mass(fields[2]), arm(fields[3]))
+  }
+
+  :burn(name(fields[1]), mass(fields[2]))
+}
+
+// One CR at the end is dropped, and `#` starts a comment.
+pub spec fn content_of(line: [u8]) -> [u8] {
+  kept = if line.size > 0 and line[line.size - 1] == '\r' { line[..line.size - 1] } else { line }
+  kept[..kept.find('#') else kept.size]
+}
+
+// The longest runs of bytes that are neither spaces nor tabs.
+pub spec fn fields_of(content: [u8]) -> [[u8]] {
+  decreases content.size
+
+  if content.size == 0 { return [] }
+  if is_blank(content[0]) { return fields_of(content[1..]) }
+  end = content.find_where(byte => is_blank(byte)) else content.size
+  [content[..end]] + fields_of(content[end..])
+}
+
+pub spec fn is_blank(byte: u8) -> Bool { byte == ' ' or byte == '\t' }
+
+// How many fields a record has, with its keyword.
+spec fn record_size(keyword: [u8]) -> Int? {
+  if keyword == "point" or keyword == "burn" { return 3 }
+  if keyword == "load" or keyword == "tank" { return 4 }
+  none
+}
+
+// 1 to 32 ASCII letters, digits, `_` or `-`.
+pub spec fn name(field: [u8]) -> [u8] fails LineProblem {
+  if not (1 <= field.size <= 32 and every byte in field { is_name_byte(byte) }) { fail :bad_name }
+  field
+}
+
+spec fn is_name_byte(byte: u8) -> Bool {
+  'a' <= byte <= 'z' or 'A' <= byte <= 'Z' or '0' <= byte <= '9' or byte == '_' or byte == '-'
+}
+
 // One or more digits, then optionally `.` and exactly one digit. The result is in tenths.
 pub spec fn mass(field: [u8]) -> Int fails LineProblem {
   if not is_decimal(field, 1) { fail :bad_number }

@@ -1,5 +1,5 @@
 // Reads one line of input, with the checks that need no other line.
-import ./grammar
+import ./grammar { Entry }
 import ./polygon { Vertex }
 import ./units { Arm, Mass, max_arm, max_mass }
 
@@ -27,9 +27,25 @@ const max_fields = 4
 const blank = ascii_set(" \t")
 const name_byte = ascii_set_where(c => c is 'a'..='z' | 'A'..='Z' | '0'..='9' | '_' | '-')
 
+pub spec fn Record.entry(self) -> Entry {
+  match self {
+    :point(vertex) => :point(vertex.arm, vertex.mass)
+    :load(name, mass, arm) => :load(name.bytes, mass, arm)
+    :tank(name, mass, arm) => :tank(name.bytes, mass, arm)
+    :burn(name, amount) => :burn(name.bytes, amount)
+  }
+}
+
 // The line comes without its LF. Returns none if it has no fields.
 pub fn parse(line: [u8]) -> Record? {
+  claim if succeeds {
+    grammar.entry(line) == if result is some(record) { some(record.entry()) } else { none }
+  }
+
+  claim if fails problem { grammar.entry(line) fails problem }
+
   (content, _) = (line.strip_suffix("\r") else line).cut('#')
+  prove content == grammar.content_of(line)
   match first_fields(content) {
     [] => none
     ["point", arm, mass] => :point(Vertex { arm: parse_arm(arm), mass: parse_mass(mass) })
@@ -45,8 +61,15 @@ pub fn parse(line: [u8]) -> Record? {
 
 // Stops at one more field than any record has, since a line may have millions.
 fn first_fields(content: [u8]) -> List<[u8]> {
+  spec all = grammar.fields_of(content)
+  claim result == all[..min(all.size, 5)]
+  claim every field in result { not field.is_empty() }
+
   var fields = List<[u8]>(), rest = content
   while fields.size <= max_fields {
+    invariant fields + grammar.fields_of(rest) == all and fields.size <= 5
+
+    proof blanks_are_skipped(rest, rest.skip(0, blank))
     rest = rest[rest.skip(0, blank)..]
     if rest.is_empty() { break }
 
@@ -58,7 +81,18 @@ fn first_fields(content: [u8]) -> List<[u8]> {
   fields
 }
 
+proof fn blanks_are_skipped(content: [u8], count: Int) {
+  require 0 <= count <= content.size and every i in 0..count { grammar.is_blank(content[i]) }
+  claim grammar.fields_of(content[count..]) == grammar.fields_of(content)
+
+  if count > 0 { blanks_are_skipped(content, count - 1) }
+}
+
 fn parse_name(field: [u8]) -> Str {
+  proved require not field.is_empty()
+  claim if succeeds { result.bytes == grammar.name(field) }
+  claim if fails problem { grammar.name(field) fails problem }
+
   name = field.utf8() else fail LineProblem.bad_name
   if name.size > max_name_bytes or not field.all(byte => name_byte.has(byte)) {
     fail LineProblem.bad_name
