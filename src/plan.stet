@@ -2,8 +2,10 @@
 import ./envelope
 import ./flight { Flight }
 import ./fuel { Burn, Takeoff }
+import ./grammar { Entry }
 import ./polygon { Vertex }
 import ./records { LineProblem }
+import ./rules
 import ./units { Arm, Mass, max_arm, max_mass }
 
 pub table PlanProblem | word: Str {
@@ -21,16 +23,48 @@ pub type Plan {
   vertices: List<Vertex> = [],
   items: Map<Text, Item> = Map(),
   burns: List<Burn> = [],
+  pub readonly entries: ProofOnly<List<Entry>> = proof_only([]),  // Every record accepted so far.
 }
+  // The plan holds just what those records say.
+  claim points_of(@vertices) == rules.points(@entries)
+  claim pairs_of(@burns) == rules.burns(@entries)
+  claim fuel.total(@burns) == rules.total_burn(@entries)
+  claim @items.values().sum(item => item.mass) == rules.takeoff_mass(@entries)
+  claim @items.values().sum(item => item.mass * item.arm) == rules.takeoff_moment(@entries)
+  claim every name: Text { is_item_for(@items.get(name), name.bytes, @entries) }
+
   claim @vertices.size <= envelope.max_vertices
   // All the fuel that's burned came out of a tank that held it.
   claim fuel.total(@burns) + @items.values().sum(item => item.remaining)
     == @items.values().sum(item => item.mass)
   claim every _, item in @items { item.is_tank or item.remaining == item.mass }
 
-pub fn Plan.new() -> Plan { Plan {} }
+pub spec fn points_of(vertices: [Vertex]) -> [(Int, Int)] {
+  vertices.map(vertex => (vertex.arm, vertex.mass))
+}
+
+pub spec fn pairs_of(burns: [Burn]) -> [(Int, Int)] { burns.map(burn => (burn.amount, burn.arm)) }
+
+spec fn is_item_for(found: Item?, name: [u8], entries: [Entry]) -> Bool {
+  burned = rules.burned_from(entries, name)
+  item = found else return rules.named(entries, name) is none and burned == 0
+  rules.named(entries, name) == item.entry(name) and item.remaining == item.mass - burned
+}
+
+spec fn Item.entry(self, name: [u8]) -> Entry {
+  if @is_tank { :tank(name, @mass, @arm) } else { :load(name, @mass, @arm) }
+}
+
+pub fn Plan.new() -> Plan {
+  claim result.entries == []
+
+  Plan {}
+}
 
 pub fn Plan.add_line(edit self, line: [u8]) {
+  claim if succeeds { @entries == rules.after_line(old @entries, line) }
+  claim if fails problem { rules.after_line(old @entries, line) fails problem }
+
   record = records.parse(line) else return
   match record {
     :point(vertex) => @add_vertex(vertex)
@@ -43,6 +77,7 @@ pub fn Plan.add_line(edit self, line: [u8]) {
 fn Plan.add_vertex(edit self, vertex: Vertex) {
   if @vertices.size == envelope.max_vertices { fail LineProblem.too_many_points }
   @vertices.push(vertex)
+  @entries = proof_only(@entries + [:point(vertex.arm, vertex.mass)])
 }
 
 fn Plan.add_item(edit self, name: Str, item: Item) {
@@ -50,6 +85,7 @@ fn Plan.add_item(edit self, name: Str, item: Item) {
 
   if @items.has(name) { fail LineProblem.duplicate_name }
   @items[name] = item
+  @entries = proof_only(@entries + [item.entry(name.bytes)])
 }
 
 fn Plan.add_burn(edit self, name: Str, amount: Mass) {
@@ -65,6 +101,7 @@ fn Plan.add_burn(edit self, name: Str, amount: Mass) {
 
   // A zero burn changes nothing (R3), and there may be any number of them.
   if amount > 0 { @burns.push(Burn { amount, arm: tank.arm }) }
+  @entries = proof_only(@entries + [:burn(name.bytes, amount)])
 }
 
 pub fn Plan.finish(take self) -> Flight {
