@@ -1,4 +1,5 @@
 // Checks every step of a flight against its envelope (R6, R9, R10).
+import ./envelope { meets_r8 }
 import ./fuel { Burn, Takeoff, Tracker }
 import ./polygon { Vertex }
 import ./runs { Run }
@@ -12,9 +13,12 @@ pub type Flight {
   pub readonly last_step: Mass,
 }
   claim @last_step == fuel.total(@burns) and @last_step < @takeoff.mass
+  // Only a Flight can be checked, so no verdict is ever given on a bad envelope.
+  claim 3 <= @envelope.size <= 100 and meets_r8(@envelope)
 
 pub fn Flight.new(take envelope: List<Vertex>, takeoff: Takeoff, take burns: List<Burn>) -> Flight {
   proved require fuel.total(burns) < takeoff.mass
+  proved require 3 <= envelope.size <= 100 and meets_r8(envelope)
 
   last_step = burns.sum(burn => burn.amount)
   Flight { envelope, takeoff, burns, last_step }

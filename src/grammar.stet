@@ -1,13 +1,16 @@
 // The input format in the spec's own terms, for the claims in records.stet. None of this runs. It
-// shares no helper or limit with the parser, so that one slip can't change both.
+// shares no helper with the parser, and states the limits again, so that one slip can't change
+// both.
+import ./polygon { Vertex }
 import ./records { LineProblem }
+import ./units { Arm, Mass }
 
 // A record, as a proof holds it.
 pub spec type Entry =
-  | point(arm: Int, mass: Int)
-  | load(name: List<u8>, mass: Int, arm: Int)
-  | tank(name: List<u8>, mass: Int, arm: Int)
-  | burn(name: List<u8>, amount: Int)
+  | point(Vertex)
+  | load(name: List<u8>, mass: Mass, arm: Arm)
+  | tank(name: List<u8>, mass: Mass, arm: Arm)
+  | burn(name: List<u8>, amount: Mass)
 
 // The line comes without its LF. Returns none if it has no fields.
 pub spec fn entry(line: [u8]) -> Entry? fails LineProblem {
@@ -17,7 +20,10 @@ pub spec fn entry(line: [u8]) -> Entry? fails LineProblem {
   if fields.size < size { fail :missing_field }
   if fields.size > size { fail :extra_field }
 
-  if keyword == "point" { return :point(arm(fields[1]), mass(fields[2])) }
+  if keyword == "point" {
+    return :point(Vertex { arm: arm(fields[1]), mass: mass(fields[2]) })
+  }
+
   if keyword == "load" {
     return :load(name(fields[1]), mass(fields[2]), arm(fields[3]))
   }

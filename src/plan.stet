@@ -26,8 +26,8 @@ pub type Plan {
   pub readonly entries: ProofOnly<List<Entry>> = proof_only([]),  // Every record accepted so far.
 }
   // The plan holds just what those records say.
-  claim points_of(@vertices) == rules.points(@entries)
-  claim pairs_of(@burns) == rules.burns(@entries)
+  claim @vertices == rules.points(@entries)
+  claim @burns == rules.burns(@entries)
   claim fuel.total(@burns) == rules.total_burn(@entries)
   claim @items.values().sum(item => item.mass) == rules.takeoff_mass(@entries)
   claim @items.values().sum(item => item.mass * item.arm) == rules.takeoff_moment(@entries)
@@ -38,12 +38,6 @@ pub type Plan {
   claim fuel.total(@burns) + @items.values().sum(item => item.remaining)
     == @items.values().sum(item => item.mass)
   claim every _, item in @items { item.is_tank or item.remaining == item.mass }
-
-pub spec fn points_of(vertices: [Vertex]) -> [(Int, Int)] {
-  vertices.map(vertex => (vertex.arm, vertex.mass))
-}
-
-pub spec fn pairs_of(burns: [Burn]) -> [(Int, Int)] { burns.map(burn => (burn.amount, burn.arm)) }
 
 spec fn is_item_for(found: Item?, name: [u8], entries: [Entry]) -> Bool {
   burned = rules.burned_from(entries, name)
@@ -77,7 +71,7 @@ pub fn Plan.add_line(edit self, line: [u8]) {
 fn Plan.add_vertex(edit self, vertex: Vertex) {
   if @vertices.size == envelope.max_vertices { fail LineProblem.too_many_points }
   @vertices.push(vertex)
-  @entries = proof_only(@entries + [:point(vertex.arm, vertex.mass)])
+  @entries = proof_only(@entries + [:point(vertex)])
 }
 
 fn Plan.add_item(edit self, name: Str, item: Item) {
@@ -105,6 +99,12 @@ fn Plan.add_burn(edit self, name: Str, amount: Mass) {
 }
 
 pub fn Plan.finish(take self) -> Flight {
+  claim if rules.final_refusal(old @entries) is some(problem) {
+    fails problem
+  } else {
+    succeeds and rules.describe(old @entries, result)
+  }
+
   // R2.
   claim if succeeds {
     result.takeoff.mass == (old @items).values().sum(item => item.mass)

@@ -29,7 +29,7 @@ const name_byte = ascii_set_where(c => c is 'a'..='z' | 'A'..='Z' | '0'..='9' | 
 
 pub spec fn Record.entry(self) -> Entry {
   match self {
-    :point(vertex) => :point(vertex.arm, vertex.mass)
+    :point(vertex) => :point(vertex)
     :load(name, mass, arm) => :load(name.bytes, mass, arm)
     :tank(name, mass, arm) => :tank(name.bytes, mass, arm)
     :burn(name, amount) => :burn(name.bytes, amount)

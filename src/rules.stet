@@ -1,11 +1,16 @@
 // What a list of records means, and when the spec refuses one (R2 to R5), for the claims in
 // plan.stet. None of this runs. It works everything out from the records, and keeps no state.
+import ./envelope
+import ./flight { Flight }
+import ./fuel { Burn }
 import ./grammar { Entry }
+import ./plan { PlanProblem }
+import ./polygon { Vertex }
 import ./records { LineProblem }
 
-// The vertices as (arm, mass), in file order.
-pub spec fn points(entries: [Entry]) -> [(Int, Int)] {
-  entries.flat_map(entry => if entry is :point(arm, mass) { [(arm, mass)] } else { [] })
+// The vertices in file order.
+pub spec fn points(entries: [Entry]) -> [Vertex] {
+  entries.flat_map(entry => if entry is :point(vertex) { [vertex] } else { [] })
 }
 
 // R2.
@@ -20,13 +25,13 @@ spec fn moment_of(entry: Entry) -> Int {
   if entry is :load(_, mass, arm) | :tank(_, mass, arm) { mass * arm } else { 0 }
 }
 
-// R3: the burns as (amount, arm), in file order, each with the arm of the earlier tank that it
+// R3: the burns in file order, each with the arm of the earlier tank that it
 // names. A zero burn changes nothing, so it's left out.
-pub spec fn burns(entries: [Entry]) -> [(Int, Int)] {
+pub spec fn burns(entries: [Entry]) -> [Burn] {
   last = entries.last() else return []
   earlier = entries[..entries.size - 1]
   if last is :burn(name, amount) and amount > 0 and named(earlier, name) is some(:tank(_, _, arm)) {
-    return burns(earlier) + [(amount, arm)]
+    return burns(earlier) + [Burn { amount, arm }]
   }
 
   burns(earlier)
@@ -60,7 +65,7 @@ pub spec fn after_line(entries: [Entry], line: [u8]) -> [Entry] fails LineProble
 // Checks 4 and 5 of a line.
 pub spec fn refusal(earlier: [Entry], entry: Entry) -> LineProblem? {
   match entry {
-    :point(_, _) => if points(earlier).size >= 100 { :too_many_points } else { none }
+    :point(_) => if points(earlier).size >= 100 { :too_many_points } else { none }
     :load(name, _, _) | :tank(name, _, _) => if named(earlier, name) is none {
       none
     } else {
@@ -71,4 +76,23 @@ pub spec fn refusal(earlier: [Entry], entry: Entry) -> LineProblem? {
       if amount > mass - burned_from(earlier, name) { :overdrawn } else { none }
     }
   }
+}
+
+// The checks after all lines, in the spec's order.
+pub spec fn final_refusal(entries: [Entry]) -> PlanProblem? {
+  vertices = points(entries)
+  if vertices.size == 0 { return :missing_envelope }
+  if vertices.size < 3 { return :short_envelope }
+  if not envelope.meets_r8(vertices) { return :bad_envelope }
+  if takeoff_mass(entries) - total_burn(entries) <= 0 { return :no_mass }
+  if takeoff_mass(entries) > 2_000_000_0 { return :too_heavy }
+  none
+}
+
+pub spec fn describe(entries: [Entry], flight: Flight) -> Bool {
+  flight.envelope == points(entries)
+    and flight.takeoff.mass == takeoff_mass(entries)
+    and flight.takeoff.moment == takeoff_moment(entries)
+    and flight.burns == burns(entries)
+    and flight.last_step == total_burn(entries)
 }
