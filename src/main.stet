@@ -6,10 +6,14 @@ must only panic explicitly
 
 import io
 import system
-import ./flight { Flight }
+import ./flight { Findings, Flight }
+import ./layout
 import ./plan { Plan, PlanProblem }
 import ./records { LineProblem }
 import ./report
+
+// A flight can have millions of excursions, so the report goes out in pieces of about this size.
+const piece_bytes = 1 << 16
 
 type Failure = usage | unreadable | bad_line(Int, LineProblem) | bad_plan(PlanProblem) | unwritable
 
@@ -36,10 +40,30 @@ fn read_flight(path: Path?) -> Flight {
   gathered.finish() catch problem { fail Failure.bad_plan(problem) }
 }
 
+fn print_report(findings: Findings) {
+  claim if succeeds { io.printed() == layout.report(findings) }
+
+  var piece = report.opening(findings)
+  for at, excursion in findings.excursions {
+    invariant io.printed() is some(printed)
+      and printed + piece.bytes
+        == layout.opening(findings) + layout.excursion_lines(findings.excursions[..at])
+
+    report.add_excursion(edit piece, excursion)
+    if piece.size >= piece_bytes {
+      io.write_stdout(piece)
+      piece.clear()
+    }
+  }
+
+  piece.add(report.closing(findings))
+  io.write_stdout(piece)
+}
+
 // Returns whether the whole flight is inside.
 fn run() -> Bool {
   findings = read_flight(input_path()).check()
-  report.write(findings, piece => io.write_stdout(piece)) catch _ { fail Failure.unwritable }
+  print_report(findings) catch _ { fail Failure.unwritable }
   findings.is_inside()
 }
 

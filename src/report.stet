@@ -1,33 +1,39 @@
 // Writes a flight's findings as the lines of standard output.
-import ./flight { Findings, Position }
+import ./flight { Excursion, Findings, Position }
+import ./layout
 import ./units { State, arm_text, mass_text, rounded_cg }
 
-// A flight can have millions of excursions, so the report goes out in pieces of about this size.
-const piece_bytes = 1 << 16
+// Returns the takeoff and landing lines.
+pub fn opening(findings: Findings) -> Text {
+  claim result.bytes == layout.opening(findings)
 
-pub fn write<E>(findings: Findings, output: fn([u8]) fails E) {
-  var piece = "takeoff {position_text(findings.takeoff)}\n"
-  piece.add("landing {position_text(findings.landing)}\n")
-  for excursion in findings.excursions {
-    steps = excursion.steps
-    piece.add("excursion {mass_text(steps.from)} {mass_text(steps.to)} ")
-    piece.add("{state_text(excursion.start)}\n")
-    if piece.size >= piece_bytes {
-      output(piece)
-      piece.clear()
-    }
-  }
+  "takeoff {position_text(findings.takeoff)}\nlanding {position_text(findings.landing)}\n"
+}
 
-  piece.add("verdict {side_word(findings.is_inside())}\n")
-  output(piece)
+pub fn add_excursion(edit text: Text, excursion: Excursion) {
+  claim text.bytes == (old text).bytes + layout.excursion_line(excursion)
+
+  steps = excursion.steps
+  text.add("excursion {mass_text(steps.from)} {mass_text(steps.to)} ")
+  text.add("{state_text(excursion.start)}\n")
+}
+
+// Returns the verdict's line.
+pub fn closing(findings: Findings) -> Text {
+  claim result.bytes == layout.closing(findings)
+
+  "verdict {side_word(findings.is_inside())}\n"
 }
 
 fn position_text(position: Position) -> Text {
+  claim result.bytes == layout.position(position)
+
   "{state_text(position.state)} {side_word(position.is_inside)}"
 }
 
 fn state_text(state: State) -> Text {
   require state.mass > 0
+  claim result.bytes == layout.mass_and_cg(state)
 
   "{mass_text(state.mass)} {arm_text(rounded_cg(state.moment, state.mass))}"
 }

@@ -1,4 +1,5 @@
 // Masses count tenths and arms count thousandths, so that all arithmetic is exact (R1).
+import ./layout
 
 pub const max_mass = 20_000_000
 pub const max_arm = 100_000_000
@@ -18,6 +19,8 @@ pub fn rounded_cg(moment: Int, mass: Int) -> Int {
   claim every other: Int {
     if other != result and fits(other, moment, mass) { other.abs() < result.abs() }
   }
+
+  claim result == layout.nearest(moment, mass)
 
   quotient = moment / mass
   remainder = (moment % mass).abs()
@@ -39,6 +42,7 @@ test rounded_cg {
 
 pub fn mass_text(tenths: Int) -> Text {
   require tenths >= 0
+  claim result.bytes == layout.mass(tenths)
 
   "{tenths / 10}.{tenths % 10}"
 }
@@ -50,6 +54,8 @@ test mass_text {
 }
 
 pub fn arm_text(thousandths: Int) -> Text {
+  claim result.bytes == layout.arm(thousandths)
+
   sign = if thousandths < 0 { "-" } else { "" }
   "{sign}{(thousandths / 1000).abs()}.{(thousandths % 1000).abs().zero_pad(3)}"
 }

@@ -1,0 +1,86 @@
+// Standard output in the spec's own terms, for the claims about printing. None of this runs.
+import ./flight { Excursion, Findings, Position }
+import ./grammar
+import ./units { State }
+
+pub spec fn report(findings: Findings) -> [u8] {
+  opening(findings) + excursion_lines(findings.excursions) + closing(findings)
+}
+
+pub spec fn opening(findings: Findings) -> [u8] {
+  "takeoff " + position(findings.takeoff) + "\n" + "landing " + position(findings.landing) + "\n"
+}
+
+pub spec fn excursion_lines(excursions: [Excursion]) -> [u8] {
+  excursions.flat_map(excursion => excursion_line(excursion))
+}
+
+pub spec fn excursion_line(excursion: Excursion) -> [u8] {
+  "excursion "
+    + mass(excursion.steps.from)
+    + " "
+    + mass(excursion.steps.to)
+    + " "
+    + mass_and_cg(excursion.start)
+    + "\n"
+}
+
+pub spec fn closing(findings: Findings) -> [u8] {
+  if findings.excursions.size == 0 { "verdict inside\n" } else { "verdict outside\n" }
+}
+
+pub spec fn position(at: Position) -> [u8] {
+  mass_and_cg(at.state) + if at.is_inside { " inside" } else { " outside" }
+}
+
+pub spec fn mass_and_cg(state: State) -> [u8] {
+  require state.mass > 0
+
+  mass(state.mass) + " " + arm(nearest(state.moment, state.mass))
+}
+
+// R11: add a half to the CG's size, and round down.
+pub spec fn nearest(top: Int, bottom: Int) -> Int {
+  require bottom > 0
+
+  size = (2 * top.abs() + bottom) / (2 * bottom)
+  if top < 0 { -size } else { size }
+}
+
+pub spec fn mass(tenths: Int) -> [u8] {
+  require tenths >= 0
+
+  decimal(tenths / 10) + "." + decimal(tenths % 10)
+}
+
+pub spec fn arm(thousandths: Int) -> [u8] {
+  size = thousandths.abs()
+  digits = decimal(size / 1000) + "." + zero_padded(size % 1000, 3)
+  if thousandths < 0 { "-" + digits } else { digits }
+}
+
+// Nobody misreads a mass or a CG: as a decimal number, what's printed has just the value meant.
+pub proof fn mass_reads_back(tenths: Int) {
+  require 0 <= tenths <= Int.max_value()
+  claim grammar.is_decimal(mass(tenths), 1) and grammar.value_of(mass(tenths), 1) == tenths
+
+  number_reads_back(tenths / 10, 0)
+  number_reads_back(tenths % 10, 0)
+  cuts_at_point(decimal(tenths / 10), decimal(tenths % 10))
+}
+
+pub proof fn arm_reads_back(thousandths: Int) {
+  require 0 <= thousandths <= Int.max_value()
+  claim grammar.is_decimal(arm(thousandths), 3)
+    and grammar.value_of(arm(thousandths), 3) == thousandths
+  claim if thousandths > 0 { arm(-thousandths) == "-" + arm(thousandths) }
+
+  number_reads_back(thousandths / 1000, 0)
+  number_reads_back(thousandths % 1000, 3)
+  cuts_at_point(decimal(thousandths / 1000), zero_padded(thousandths % 1000, 3))
+}
+
+proof fn cuts_at_point(whole: [u8], fraction: [u8]) {
+  require not whole.has('.')
+  claim (whole + "." + fraction).cut('.') == (whole, some(fraction))
+}
