@@ -31,18 +31,10 @@ pub data Findings { takeoff: Position, landing: Position, excursions: List<Excur
 pub fn Findings.is_inside(self) -> Bool { @excursions.is_empty() }
 
 pub fn Flight.check(self) -> Findings {
-  claim @is_position_at(0, result.takeoff) and @is_position_at(@last_step, result.landing)
-
-  // The excursions are exactly the longest runs of outside steps, in order.
-  claim every step in 0..=@last_step {
-    runs.covers(steps_of(result.excursions), step) == not @is_inside_at(step)
-  }
-
-  claim runs.are_apart(steps_of(result.excursions), @last_step + 1)
-  claim every excursion in result.excursions { @is_state_at(excursion.steps.from, excursion.start) }
+  claim @has_findings(result)
 
   // Nobody is cleared for a flight that leaves the envelope, or refused one that doesn't.
-  claim result.is_inside() == every step in 0..=@last_step { @is_inside_at(step) }
+  claim result.is_inside() == @stays_inside()
 
   outside = runs.find_outside(@answers())
   Findings {
@@ -84,6 +76,23 @@ fn Flight.excursions(self, outside: [Run]) -> List<Excursion> {
   }
 
   excursions
+}
+
+// Takeoff and landing are right. The excursions are exactly the longest runs of outside steps, in
+// order, and each has the state at its first step.
+pub spec fn Flight.has_findings(self, findings: Findings) -> Bool {
+  outside = steps_of(findings.excursions)
+  @is_position_at(0, findings.takeoff)
+    and @is_position_at(@last_step, findings.landing)
+    and (every step in 0..=@last_step { runs.covers(outside, step) == not @is_inside_at(step) })
+    and runs.are_apart(outside, @last_step + 1)
+    and every excursion in findings.excursions {
+      @is_state_at(excursion.steps.from, excursion.start)
+    }
+}
+
+pub spec fn Flight.stays_inside(self) -> Bool {
+  every step in 0..=@last_step { @is_inside_at(step) }
 }
 
 spec fn steps_of(excursions: [Excursion]) -> [Run] { excursions.map(excursion => excursion.steps) }

@@ -11,6 +11,7 @@ import ./layout
 import ./plan { Plan, PlanProblem }
 import ./records { LineProblem }
 import ./report
+import ./rules
 
 // A flight can have millions of excursions, so the report goes out in pieces of about this size.
 const piece_bytes = 1 << 16
@@ -27,12 +28,55 @@ fn input_path() -> Path? {
   }
 }
 
+spec fn lines_read() -> [[u8]] {
+  io.Reader.read_until.calls.flat_map(call => if call.result is some(some(line)) {
+    [line]
+  } else {
+    []
+  })
+}
+
+spec fn is_input_over() -> Bool { last io.Reader.read_until returned none }
+
+// The whole input was read, it's valid, and this is the flight that it describes.
+spec fn was_read(flight: Flight) -> Bool {
+  is_input_over()
+    and rules.after_lines(lines_read()) returns entries
+    and rules.final_refusal(entries) is none
+    and rules.describe(entries, flight)
+}
+
+// This is the first thing that's wrong with the input.
+spec fn is_first_fault(failure: Failure) -> Bool {
+  lines = lines_read()
+  match failure {
+    :unreadable => io.reader_or_stdin failed _ or io.Reader.read_until failed _
+    :bad_line(number, problem) => number == lines.size
+      and number >= 1
+      and rules.after_lines(lines[..number - 1]) succeeds
+      and rules.after_lines(lines) fails problem
+    :bad_plan(problem) => is_input_over()
+      and rules.after_lines(lines) returns entries
+      and rules.final_refusal(entries) == problem
+    :usage | :unwritable => false
+  }
+}
+
 fn read_flight(path: Path?) -> Flight {
+  claim if succeeds { was_read(result) }
+  claim if fails failure { is_first_fault(failure) }
+  claim before io.Reader.read_until(_, delimiter, max_bytes) {
+    delimiter == '\n' and max_bytes == system.no_limit
+  }
+
   var reader = io.reader_or_stdin(path) catch _ { fail Failure.unreadable }
   var gathered = Plan.new(), line_number = 0
 
   // `each_line` isn't used, since it would drop a byte-order mark, and a CR before `parse` does.
   while (reader.read_until('\n') catch _ { fail Failure.unreadable }) is some(line) {
+    invariant line_number == lines_read().size
+      and rules.after_lines(lines_read()) == gathered.entries
+
     line_number += 1
     gathered.add_line(line) catch problem { fail Failure.bad_line(line_number, problem) }
   }

@@ -55,6 +55,12 @@ pub spec fn declares(entry: Entry, wanted: [u8]) -> Bool {
   entry is :load(name, _, _) | :tank(name, _, _) and name == wanted
 }
 
+// The records of these lines, or the reason why the first bad one is refused.
+pub spec fn after_lines(lines: [[u8]]) -> [Entry] fails LineProblem {
+  last = lines.last() else return []
+  after_line(after_lines(lines[..lines.size - 1]), last)
+}
+
 // The records after one more line, or the reason why that line is refused.
 pub spec fn after_line(entries: [Entry], line: [u8]) -> [Entry] fails LineProblem {
   entry = grammar.entry(line) else return entries
