@@ -35,6 +35,7 @@ pub fn Flight.check(self) -> Findings {
 
   // Nobody is cleared for a flight that leaves the envelope, or refused one that doesn't.
   claim result.is_inside() == @stays_inside()
+  claim terminates
 
   outside = runs.find_outside(@answers())
   Findings {

@@ -20,6 +20,17 @@ type Failure = usage | unreadable | bad_line(Int, LineProblem) | bad_plan(PlanPr
 
 // Returns none for standard input.
 fn input_path() -> Path? {
+  claim any Env.args() returned arguments {
+    is_dash = arguments.size == 1 and arguments[0] == "-"
+    is_misuse =
+      arguments.size > 1 or (arguments.size == 1 and arguments[0].starts_with("-") and not is_dash)
+    if is_misuse {
+      fails :usage
+    } else {
+      succeeds and (result is none) == (arguments.size == 0 or is_dash)
+    }
+  }
+
   match Env.args() {
     [] => none
     [argument] if argument == "-" => none
@@ -121,7 +132,26 @@ fn message(failure: Failure) -> Text {
   }
 }
 
-fn main() -> u8 {
+fn main() -> u8 uses Env.args, files.read, Stdin, Stdout, Log {
+  claim result <= 2
+
+  // Exit 0 or 1 comes with the whole, right report on the input, and 0 means that no step is
+  // outside.
+  claim if result != 2 {
+    any read_flight(_) returned flight {
+      was_read(flight)
+        and (result == 0) == flight.stays_inside()
+        and any Flight.check(_) returned findings {
+          flight.has_findings(findings) and io.printed() == layout.report(findings)
+        }
+    }
+  }
+
+  // Exit 2 always has a cause, and bad input gets no report.
+  claim (result == 2) == (input_path failed _ or read_flight failed _ or io.write_stdout failed _)
+  claim if input_path failed _ or read_flight failed _ { io.printed() == [] }
+  claim io.report.calls.size == if result == 2 { 1 } else { 0 }
+
   is_inside = run() catch failure { return io.report(2, system.unquoted_line(message(failure))) }
   if is_inside { 0 } else { 1 }
 }

@@ -58,6 +58,7 @@ pub fn Plan.new() -> Plan {
 pub fn Plan.add_line(edit self, line: [u8]) {
   claim if succeeds { @entries == rules.after_line(old @entries, line) }
   claim if fails problem { rules.after_line(old @entries, line) fails problem }
+  claim terminates
 
   record = records.parse(line) else return
   match record {
@@ -114,6 +115,8 @@ pub fn Plan.finish(take self) -> Flight {
   claim if succeeds {
     result.envelope == old @vertices and result.burns == old @burns
   }
+
+  claim terminates
 
   if @vertices.is_empty() { fail PlanProblem.missing_envelope }
   if @vertices.size < envelope.min_vertices { fail PlanProblem.short_envelope }
