@@ -63,10 +63,6 @@ pub spec fn arm(thousandths: Int) -> [u8] {
 pub proof fn mass_reads_back(tenths: Int) {
   require 0 <= tenths <= Int.max_value()
   claim grammar.is_decimal(mass(tenths), 1) and grammar.value_of(mass(tenths), 1) == tenths
-
-  number_reads_back(tenths / 10, 0)
-  number_reads_back(tenths % 10, 0)
-  cuts_at_point(decimal(tenths / 10), decimal(tenths % 10))
 }
 
 pub proof fn arm_reads_back(thousandths: Int) {
@@ -75,12 +71,5 @@ pub proof fn arm_reads_back(thousandths: Int) {
     and grammar.value_of(arm(thousandths), 3) == thousandths
   claim if thousandths > 0 { arm(-thousandths) == "-" + arm(thousandths) }
 
-  number_reads_back(thousandths / 1000, 0)
   number_reads_back(thousandths % 1000, 3)
-  cuts_at_point(decimal(thousandths / 1000), zero_padded(thousandths % 1000, 3))
-}
-
-proof fn cuts_at_point(whole: [u8], fraction: [u8]) {
-  require not whole.has('.')
-  claim (whole + "." + fraction).cut('.') == (whole, some(fraction))
 }

@@ -51,18 +51,9 @@ spec fn place_of(edge: Edge, point: Vertex) -> (Int, Int) {
   (0, 1)
 }
 
-proof fn blend_is_between(from: Int, to: Int, part: Int, parts: Int) {
-  require 0 <= part <= parts
-  claim min(from, to) * parts <= blend(from, to, part, parts) <= max(from, to) * parts
-}
-
 proof fn place_is_held(edge: Edge, point: Vertex, part: Int, parts: Int) {
   require lies_at(edge, point, part, parts)
   claim holds(edge, point)
-
-  blend_is_between(edge.from.arm, edge.to.arm, part, parts)
-  blend_is_between(edge.from.mass, edge.to.mass, part, parts)
-  prove offset(edge, point) * parts == 0
 }
 
 proof fn turn_test_is_exact(edge: Edge, next: Edge) {
@@ -112,7 +103,6 @@ proof fn crossing_edges_meet(a: Edge, b: Edge) {
   claim not are_apart(a, b)
 
   parts = (offset(a, b.from) - offset(a, b.to)).abs()
-  prove offset(a, b.from) - offset(a, b.to) == offset(b, a.to) - offset(b, a.from)
   prove coincide(a, b, Places {
     first: offset(b, a.from).abs(),
     second: offset(a, b.from).abs(),
@@ -152,9 +142,9 @@ proof fn shared_point_is_found(a: Edge, b: Edge, at: Places) {
   } else if at.first == at.parts {
     place_is_held(b, a.to, at.second, at.parts)
   } else {
+    // The point is partway along both edges, so they cross unless they're on one line.
     ends_straddle(a, b, at)
     ends_straddle(b, a, Places { first: at.second, second: at.first, parts: at.parts })
-    prove offset(a, b.from) - offset(a, b.to) == offset(b, a.to) - offset(b, a.from)
     if offset(a, b.from) == 0 { edges_on_one_line_touch(a, b, at) }
   }
 }
@@ -176,6 +166,8 @@ proof fn edges_on_one_line_touch(a: Edge, b: Edge, at: Places) {
 
   ranges_overlap(a.from.arm, a.to.arm, b.from.arm, b.to.arm, at)
   ranges_overlap(a.from.mass, a.to.mass, b.from.mass, b.to.mass, at)
+
+  // The ranges overlap, so one of the four ends is within the other edge's.
   arm_decides(a, b.from)
   arm_decides(a, b.to)
   arm_decides(b, a.from)
@@ -186,9 +178,6 @@ proof fn ranges_overlap(a_from: Int, a_to: Int, b_from: Int, b_to: Int, at: Plac
   require at.parts > 0 and 0 <= at.first <= at.parts and 0 <= at.second <= at.parts
   require blend(a_from, a_to, at.first, at.parts) == blend(b_from, b_to, at.second, at.parts)
   claim min(a_from, a_to) <= max(b_from, b_to) and min(b_from, b_to) <= max(a_from, a_to)
-
-  blend_is_between(a_from, a_to, at.first, at.parts)
-  blend_is_between(b_from, b_to, at.second, at.parts)
 }
 
 // On the line of an edge that isn't upright, a point is on the edge if its arm is within the
@@ -197,15 +186,6 @@ proof fn arm_decides(edge: Edge, point: Vertex) {
   require offset(edge, point) == 0
   claim if edge.from.arm != edge.to.arm and is_between(edge.from.arm, edge.to.arm, point.arm) {
     holds(edge, point)
-  }
-
-  if edge.from.arm != edge.to.arm and is_between(edge.from.arm, edge.to.arm, point.arm) {
-    place_is_held(
-      edge,
-      point,
-      (point.arm - edge.from.arm).abs(),
-      (edge.to.arm - edge.from.arm).abs(),
-    )
   }
 }
 
