@@ -61,7 +61,8 @@ spec fn was_read(flight: Flight) -> Bool {
 spec fn is_first_fault(failure: Failure) -> Bool {
   lines = lines_read()
   match failure {
-    :unreadable => io.reader_or_stdin failed _ or io.Reader.read_until failed _
+    :unreadable => (io.reader_or_stdin failed _ or io.Reader.read_until failed _)
+      and rules.after_lines(lines) succeeds
     :bad_line(number, problem) => number == lines.size
       and number >= 1
       and rules.after_lines(lines[..number - 1]) succeeds
@@ -79,6 +80,9 @@ fn read_flight(path: Path?) -> Flight {
   claim before io.Reader.read_until(_, delimiter, max_bytes) {
     delimiter == '\n' and max_bytes == system.no_limit
   }
+
+  claim never uses files except [io.reader_or_stdin, io.Reader.read_until]
+  claim never uses Stdin except [io.reader_or_stdin, io.Reader.read_until]
 
   var reader = io.reader_or_stdin(path) catch _ { fail Failure.unreadable }
   var gathered = Plan.new(), line_number = 0
