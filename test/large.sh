@@ -27,6 +27,17 @@ awk 'BEGIN {
 }' > expected
 check 1
 
+# The slowest kind of flight: the most steps, through a saw with 98 edges that each span them all.
+# The CG stays under the tip of a tooth, so only takeoff touches an edge.
+awk 'BEGIN {
+  print "point -100000 0"
+  for (i = 0; i <= 96; i++) print "point", 2000 * (i - 49), (i % 2 ? 2000000 : 0.1)
+  print "point 96000 2000000\npoint 100000 0"
+  print "load a 0.1 0\ntank t 1999999.9 0\nburn t 1999999.9"
+}' > in
+printf 'takeoff 2000000.0 0.000 inside\nlanding 0.1 0.000 inside\nverdict inside\n' > expected
+check 0
+
 # A million burns, which take the CG just over the right edge and back each time.
 awk 'BEGIN {
   print "point -1 0\npoint 0 0\npoint 0 200000\npoint -1 200000"

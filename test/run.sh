@@ -33,3 +33,23 @@ check 2 '' 'error: unreadable' '"$PROGRAM" ""'
 check 2 '' 'error: unreadable' '"$PROGRAM" .'
 check 2 '' 'error: unreadable' '"$PROGRAM" < .'
 check 2 '' 'error: unwritable' '"$PROGRAM" in > /dev/full'
+check 2 '' 'error: unreadable' '"$PROGRAM" <&-'
+check 2 '' 'error: unwritable' '"$PROGRAM" in >&-'
+check 2 '' '' '"$PROGRAM" missing 2> /dev/full'
+
+# The proofs begin with the lines that the reader gives. Here lines of many lengths end all over
+# its buffer, and only the very last one takes more than the tank holds.
+awk 'BEGIN {
+  printf "tank t 10000 0\r\n"
+  for (i = 0; i <= 100000; i++) printf "burn t %" (3 + i % 89) "s\r\n", "0.1"
+}' > long
+check 2 '' 'error line 100002: overdrawn' '"$PROGRAM" long'
+check 2 '' 'error line 100002: overdrawn' 'cat long | "$PROGRAM"'
+
+# This report is larger than a pipe holds, so its reader is gone before it's all written.
+awk 'BEGIN {
+  print "point -1 0\npoint 0 0\npoint 0 20000\npoint -1 20000"
+  print "load a 1 0\ntank fwd 5000 -0.001\ntank aft 5000 0.001"
+  for (i = 0; i < 50000; i++) print "burn fwd 0.1\nburn aft 0.1"
+}' > wavering
+check 2 '' 'error: unwritable' '{ "$PROGRAM" wavering; echo $? > code; } | true; exit $(cat code)'
