@@ -5,6 +5,8 @@
   the mark is part of the first field, and the answer is `error line 1: unknown-record`.
 - Which comes first when a read fails partway through the input? The spec lists `unreadable` under
   "before reading". Lines are judged as they arrive, so a bad line before the failed read wins.
+- What should happen when the input doesn't fit in memory? The spec sets no limit on its size, and P7
+  allows only exit 0, 1 or 2. Today the runtime ends the program with 102, which breaks rule 6.
 
 ## Rules that must always hold
 1. I'm never told "inside" if the aircraft leaves the envelope at any step, even by less than the

@@ -31,29 +31,57 @@ This prints:
 So the aircraft is outside from 91.0 to 111.1 of fuel burned, starting at mass 909.0 and CG 2.600.
 The exit code is 0 for `inside`, 1 for `outside`, and 2 for an error.
 
-Time grows with the fuel burned times the number of vertices. The longest flight allowed takes about
-0.3 s with 4 vertices, 2 s with 100, and 8 s if nearly all 100 edges span the whole flight.
+Time grows with the fuel burned times the number of vertices. The longest flight allowed has 20
+million steps. It takes about 0.3 s with 4 vertices, and 2 s with 100 whose edges are short. Through
+a saw of 98 edges that each span the whole flight, it has taken from 8 s to 11 s in different runs.
+Giving each step its own `burn` line adds about 2 s and 500 MB. These are measurements, and not limits.
 
 ## What's proved
+The proofs run from the lines that are read to the bytes that are printed and the exit code
+(`main` in src/main.stet). Exit 0 or 1 comes with the whole, right report on those lines, and 0
+means exactly that no step is outside. Exit 2 comes exactly when the arguments or the input are bad,
+or a read or a write fails. Bad input prints nothing on standard output.
+
+- A line is split into fields and read as the spec says, or gets the spec's first error. A number is
+  exactly the value written (src/records.stet).
+- An accepted line adds its own record and nothing else. Takeoff is the sum over every load and
+  tank, and the burns keep their order, each with its amount and its own tank's arm. Zero burns are
+  left out (R2 to R5, src/plan.stet).
+- A plan is refused exactly when the spec says so, for the first reason in the spec's order, and a
+  bad line is given its own number (src/plan.stet, and `read_flight` in src/main.stet).
+- An outline is accepted exactly when it meets R8 (src/envelope.stet), and a verdict is only ever
+  given on one that does (`Flight` in src/flight.stet).
 - The inside test follows R7 exactly, edges and vertices included (P1, src/polygon.stet).
 - The mass and moment at each step are exact (P2), and a draw is allowed exactly when the tank holds
   enough (P4, both in src/fuel.stet).
-- The run finder gives exactly the longest runs of outside steps (P3, src/runs.stet).
+- The run finder gives exactly the longest runs of outside steps (P3, src/runs.stet). So the
+  excursions are exactly the stretches that are outside, each with the exact state at its start, and
+  the takeoff and landing states are right (src/flight.stet).
 - A CG is rounded to the nearest thousandth, with ties away from zero (P5, src/units.stet).
-- Those parts work together (src/flight.stet). Given an envelope, a takeoff state and the burns, the
-  excursions are exactly the stretches that are outside, each with the exact state at its start.
-  The takeoff and landing states are right, and the verdict is `inside` exactly when every step is.
-- Takeoff mass and moment are the sums over all the loads and tanks that were recorded, and the total
-  burn equals what the tanks have lost (src/plan.stet).
+- The report is laid out as the spec says, and each printed number has just the value that's meant
+  (src/report.stet and src/layout.stet).
+- Taking a line, finishing the plan and checking the flight each come to an end.
 - In this program's own code, nothing overflows and no index is out of range. The one exception is
   the count of lines, which is checked at run time against 2^63.
 
+The compiler also checks that the program uses nothing but its arguments, files that it reads and
+the standard streams. Which files it may read is checked at run time (package.stet).
+
+### Where the proofs stop
+- They compare the code with the spec as it's written out in src/grammar.stet (a line),
+  src/rules.stet (the records), src/layout.stet (the report) and the spec functions of
+  src/envelope.stet, src/polygon.stet, src/fuel.stet and src/flight.stet. A misreading of SPEC.md
+  there would be proved too. The tests, which use none of those, are the check on that.
+- They assume the claims of Stet's standard library, and take the lines as its reader gives them.
+- They're about runs that end. Memory grows with the names, burns, excursions and the longest line,
+  and if it runs out, the runtime exits with 102.
+
 ## What's only tested
-- Reading lines and recording them, which includes giving each burn its tank's arm, and choosing
-  which error to report.
-- Refusing a bad envelope (R8). It's compared with a second method on every outline of up to five
-  vertices on a 3 by 3 grid, and on generated larger ones.
-- Printing the report, and the exit codes. The whole output is compared with a model that uses exact
-  fractions, also with the vertices reversed and rotated (P6).
-- That arbitrary or damaged input ends with a report or one error line (P7).
-- Real files and pipes, and very large inputs, by the scripts in test/.
+- Opening the file that's named, and cutting its bytes into lines.
+- The text of an error line: the spelling of its word, and that it shows the failure that was found.
+  Every word has a test.
+- That the whole output agrees with a model that uses exact fractions, also with the vertices
+  reversed and rotated (P6).
+- That the whole program ends on arbitrary or damaged input, with a report or one error line (P7).
+- Real files, pipes and closed streams, and very large inputs, by the scripts in test/. They check
+  the answers and not the time.
