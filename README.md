@@ -34,7 +34,8 @@ The exit code is 0 for `inside`, 1 for `outside`, and 2 for an error.
 Time grows with the fuel burned times the number of vertices. The longest flight allowed has 20
 million steps. It takes about 0.3 s with 4 vertices, and 2 s with 100 whose edges are short. Through
 a saw of 98 edges that each span the whole flight, it has taken from 8 s to 11 s in different runs.
-Giving each step its own `burn` line adds about 2 s and 500 MB. These are measurements, and not limits.
+With a `burn` line for every step and 4 million excursions, it took 2 s more and 500 MB. These are
+measurements, and not limits.
 
 ## What's proved
 The proofs run from the lines that are read to the bytes that are printed and the exit code

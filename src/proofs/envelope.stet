@@ -167,9 +167,11 @@ proof fn edges_on_one_line_touch(a: Edge, b: Edge, at: Places) {
   ranges_overlap(a.from.arm, a.to.arm, b.from.arm, b.to.arm, at)
   ranges_overlap(a.from.mass, a.to.mass, b.from.mass, b.to.mass, at)
 
-  // The ranges overlap, so one of the four ends is within the other edge's.
+  // The ranges overlap, so either an end of b is within a's range,
   arm_decides(a, b.from)
   arm_decides(a, b.to)
+
+  // or an end of a is within b's.
   arm_decides(b, a.from)
   arm_decides(b, a.to)
 }
