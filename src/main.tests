@@ -1,5 +1,6 @@
 // These tests run the real main on a simulated machine.
 import random
+import sim
 import server/scenarios { CommandResult, run_command, start_command, write_file }
 import ./model { Case, Point }
 
@@ -120,6 +121,41 @@ test "output that can't be written" with scenarios {
     process.close_output()
     expect process.wait_for_exit(1m) == 2
     expect process.stderr() == "error: unwritable\n"
+  })
+}
+
+const envelope_lines = "point 2.4 500\npoint 2.6 500\npoint 2.6 1000\npoint 2.4 1000\n"
+
+// The remarks make a plan too long for one read.
+fn long_plan(first_line: Str, last_line: Str) -> Text {
+  "{envelope_lines}{first_line}\n{"# remark\n".repeat(1000)}{last_line}\n"
+}
+
+// Checks a file, and saves `later` over it just before the program's nth file operation. Returns
+// none if the program ended before that.
+fn check_while_saving(earlier: Str, later: Str, operation: Int) -> CommandResult? {
+  write_file("a.txt", earlier)
+  (ran, save) = sim.pause_at_file_operation(
+    operation,
+    1m,
+    () => run_command("a.txt"),
+    _ => write_file("a.txt", later),
+  )
+
+  if save is none { none } else { ran }
+}
+
+test "two plans that are outside aren't cleared when one is saved over the other" with scenarios {
+  nose_heavy = long_plan("load plane 800 2.4", "load cargo 200 2.0")
+  tail_heavy = long_plan("load plane 800 2.6", "load cargo 200 3.0")
+  with_tool(() => {
+    var operation = 1
+    while check_while_saving(nose_heavy, tail_heavy, operation) is some(ran) {
+      expect ran.stdout.ends_with("verdict outside\n") or ran == refused("error: unreadable")
+      operation += 1
+    }
+
+    expect operation > 1
   })
 }
 

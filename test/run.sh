@@ -53,3 +53,25 @@ awk 'BEGIN {
   for (i = 0; i < 50000; i++) print "burn fwd 0.1\nburn aft 0.1"
 }' > wavering
 check 2 '' 'error: unwritable' '{ "$PROGRAM" wavering; echo $? > code; } | true; exit $(cat code)'
+
+# Takes a file, an offset and the byte to put there.
+overwrite() { printf %s "$3" | dd of="$1" bs=1 seek="$2" conv=notrunc 2> /dev/null; }
+
+# The plan is edited in place while it's being read, and is outside before, between and after the
+# two edits. Only its old first load with its new last one would be inside.
+for redirect in '' '<'; do
+  {
+    printf 'load plane 800 2.5\npoint 2.4 500\npoint 2.6 500\npoint 2.6 1000\npoint 2.4 1000\n'
+    head -c 60000000 /dev/zero | tr '\0' '\n'
+    printf 'load cargo 200 1.0'
+  } > edited
+  sh -c "\"\$PROGRAM\" $redirect edited; echo \$?" > out 2>&1 &
+  sleep 0.2
+  overwrite edited 15 4
+  overwrite edited $(($(wc -c < edited) - 3)) 3
+  wait
+  case $(tail -n 2 out | tr '\n' ' ') in
+    'verdict outside 1 ' | 'error: unreadable 2 ') ;;
+    *) echo "$redirect edited, while it was being edited, printed:"; cat out; exit 1 ;;
+  esac
+done
