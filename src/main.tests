@@ -235,6 +235,45 @@ test "P6: output agrees with the model, with the vertices reversed or rotated to
   )
 }
 
+// Returns a plan with remarks between its lines, so that it takes from one read to several.
+fn random_plan(edit rng: random.Rng) -> Text {
+  remarks = "# remark\n".repeat([0, 20, 100][rng.below(3)])
+  random_case(edit rng).input().replace("\n", "\n{remarks}")
+}
+
+// Returns what someone might save over a plan.
+fn random_revision(edit rng: random.Rng, plan: Str) -> Text {
+  match rng.below(4) {
+    0 => random_plan(edit rng)
+    1 => plan.replace("1", "2")
+    2 => plan.first_bytes(rng.below(plan.size))
+    else => "{plan}load late 0.1 0\n"
+  }
+}
+
+test "whenever a file is saved, the answer is about one whole version of it, or it's unreadable" (
+  seed: u32,
+) with scenarios {
+  var rng = random.new(seed)
+  earlier = random_plan(edit rng)
+  later = random_revision(edit rng, earlier)
+  with_tool(() => {
+    right_answers = [
+      run_command("", input: earlier),
+      run_command("", input: later),
+      refused("error: unreadable"),
+    ]
+
+    var operation = 1
+    while check_while_saving(earlier, later, operation) is some(ran) {
+      expect right_answers.has(ran)
+      operation += 1
+    }
+
+    expect operation > 1
+  })
+}
+
 fn expect_report_or_refusal(input: [u8]) {
   ran = run_command("", input: input)
   if ran.exit_code == 2 {
