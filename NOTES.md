@@ -5,6 +5,8 @@
   the mark is part of the first field, and the answer is `error line 1: unknown-record`.
 - Which comes first when a read fails partway through the input? The spec lists `unreadable` under
   "before reading". Lines are judged as they arrive, so a bad line before the failed read wins.
+- Is `unreadable` the right answer for a file that's saved while it's being read? The spec doesn't
+  say. Reading it again would give an answer more often.
 - What should happen when the input doesn't fit in memory? The spec sets no limit on its size, and P7
   allows only exit 0, 1 or 2. Today the runtime ends the program with 102, which breaks rule 6.
 
@@ -20,4 +22,6 @@
 ## Other rules
 - There's no `--help` or `--`. Like any other argument that starts with `-`, they give `usage`.
 - A folder, or an empty argument, is `unreadable`.
+- A file whose size or modification time changes while it's being read is `unreadable`, whatever its
+  lines held. That goes for `wbcheck < FILE` too.
 - A pipe whose reader has gone gives `unwritable`.

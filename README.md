@@ -41,7 +41,8 @@ measurements, and not limits.
 The proofs run from the lines that are read to the bytes that are printed and the exit code
 (`main` in src/main.stet). Exit 0 or 1 comes with the whole, right report on those lines, and 0
 means exactly that no step is outside. Exit 2 comes exactly when the arguments or the input are bad,
-or a read or a write fails. Bad input prints nothing on standard output.
+a read or a write fails, or the file is seen to change while it's read. Bad input prints nothing on
+standard output.
 
 - A line is split into fields and read as the spec says, or gets the spec's first error. A number is
   exactly the value written (src/records.stet).
@@ -79,6 +80,9 @@ the standard streams. Which files it may read is checked at run time (package.st
 
 ## What's only tested
 - Opening the file that's named, and cutting its bytes into lines.
+- That a file that's saved during a check gets the answer for one whole version, or `unreadable`.
+  A save is noticed by the file's size and time. So one that keeps both is missed, as is one that
+  began before the check, or one behind a pipe or a standard input that's partly read or writable.
 - The text of an error line: the spelling of its word, and that it shows the failure that was found.
   Every word has a test.
 - That the whole output agrees with a model that uses exact fractions, also with the vertices

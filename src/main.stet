@@ -61,8 +61,7 @@ spec fn was_read(flight: Flight) -> Bool {
 spec fn is_first_fault(failure: Failure) -> Bool {
   lines = lines_read()
   match failure {
-    :unreadable => (io.reader_or_stdin failed _ or io.Reader.read_until failed _)
-      and rules.after_lines(lines) succeeds
+    :unreadable => io.Reader.read_until failed _ and rules.after_lines(lines) succeeds
     :bad_line(number, problem) => number == lines.size
       and number >= 1
       and rules.after_lines(lines[..number - 1]) succeeds
@@ -74,17 +73,73 @@ spec fn is_first_fault(failure: Failure) -> Bool {
   }
 }
 
-fn read_flight(path: Path?) -> Flight {
+// The file couldn't be opened or looked at, or two looks at it found a different size or time.
+spec fn is_file_at_fault() -> Bool {
+  io.open failed _
+    or io.open_stdin failed _
+    or io.File.stat failed _
+    or any io.File.stat(_) returned first {
+      any io.File.stat(_) returned second {
+        first.kind is :file and (first.size != second.size or first.modified != second.modified)
+      }
+    }
+}
+
+// A file takes several reads, so a save during them could join parts of two plans. Whatever was
+// found in it only counts if the file is still as it was.
+fn read_input(path: Path?) -> Flight {
+  claim if succeeds { was_read(result) }
+  claim if fails failure {
+    is_first_fault(failure) or (failure is :unreadable and is_file_at_fault())
+  }
+
+  claim before io.File.reader(_, at, max_bytes) { at == 0 and max_bytes == system.no_limit }
+  claim never uses files except [
+    io.open,
+    io.open_stdin,
+    io.File.stat,
+    io.File.reader,
+    io.stdin,
+    read_flight,
+  ]
+  claim never uses Stdin except [io.open_stdin, io.stdin, read_flight]
+
+  file = open_input(path) else return read_flight(io.stdin())
+  at_start = file.stat() catch _ { fail Failure.unreadable }
+  flight = read_flight(file.reader()) catch failure {
+    check_unchanged(file, at_start)
+    fail failure
+  }
+
+  check_unchanged(file, at_start)
+  flight
+}
+
+// Returns none if the input is standard input, and that's a stream.
+fn open_input(path: Path?) -> io.File? {
+  (if path is some(named) { io.open(named) } else { io.open_stdin() }) catch _ {
+    fail Failure.unreadable
+  }
+}
+
+fn check_unchanged(file: io.File, at_start: io.Stat) {
+  // A named pipe's time changes with every write, and each of its bytes is read just once.
+  if at_start.kind is not :file { return }
+
+  now = file.stat() catch _ { fail Failure.unreadable }
+  if now.size != at_start.size or now.modified != at_start.modified { fail Failure.unreadable }
+}
+
+fn read_flight(take reader: io.Reader) -> Flight {
   claim if succeeds { was_read(result) }
   claim if fails failure { is_first_fault(failure) }
   claim before io.Reader.read_until(_, delimiter, max_bytes) {
     delimiter == '\n' and max_bytes == system.no_limit
   }
 
-  claim never uses files except [io.reader_or_stdin, io.Reader.read_until]
-  claim never uses Stdin except [io.reader_or_stdin, io.Reader.read_until]
+  claim never uses files except [io.Reader.read_until]
+  claim never uses Stdin except [io.Reader.read_until]
 
-  var reader = io.reader_or_stdin(path) catch _ { fail Failure.unreadable }
   var gathered = Plan.new(), line_number = 0
 
   // `each_line` isn't used, since it would drop a byte-order mark, and a CR before `parse` does.
@@ -121,7 +176,7 @@ fn print_report(findings: Findings) {
 
 // Returns whether the whole flight is inside.
 fn run() -> Bool {
-  findings = read_flight(input_path()).check()
+  findings = read_input(input_path()).check()
   print_report(findings) catch _ { fail Failure.unwritable }
   findings.is_inside()
 }
@@ -142,7 +197,7 @@ fn main() -> u8 uses Env.args, files.read, Stdin, Stdout, Log {
   // Exit 0 or 1 comes with the whole, right report on the input, and 0 means that no step is
   // outside.
   claim if result != 2 {
-    any read_flight(_) returned flight {
+    any read_input(_) returned flight {
       was_read(flight)
         and (result == 0) == flight.stays_inside()
         and any Flight.check(_) returned findings {
@@ -152,8 +207,8 @@ fn main() -> u8 uses Env.args, files.read, Stdin, Stdout, Log {
   }
 
   // Exit 2 always has a cause, and bad input gets no report.
-  claim (result == 2) == (input_path failed _ or read_flight failed _ or io.write_stdout failed _)
-  claim if input_path failed _ or read_flight failed _ { io.printed() == [] }
+  claim (result == 2) == (input_path failed _ or read_input failed _ or io.write_stdout failed _)
+  claim if input_path failed _ or read_input failed _ { io.printed() == [] }
   claim io.report.calls.size == if result == 2 { 1 } else { 0 }
 
   is_inside = run() catch failure { return io.report(2, system.unquoted_line(message(failure))) }

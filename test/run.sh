@@ -25,6 +25,8 @@ check 0 "$report" '' 'cat in | "$PROGRAM"'
 check 0 "$report" '' 'cat in | "$PROGRAM" /dev/stdin'
 check 0 "$report" '' 'ln -s in link && "$PROGRAM" link'
 check 0 "$report" '' 'mkfifo pipe; timeout 20 cp in pipe & "$PROGRAM" pipe'
+check 0 "$report" '' 'mkfifo slow; { sleep 0.2; cat in; } > slow & "$PROGRAM" < slow'
+check 0 "$report" '' '{ sleep 0.2; timeout 20 cp in slow; } & "$PROGRAM" slow'
 
 check 2 '' 'error: usage' '"$PROGRAM" in in'
 check 2 '' 'error: usage' '"$PROGRAM" --help'
