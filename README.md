@@ -62,7 +62,8 @@ standard output.
 - A CG is rounded to the nearest thousandth, with ties away from zero (P5, src/units.stet).
 - The report is laid out as the spec says, and each printed number has just the value that's meant
   (src/report.stet and src/layout.stet).
-- Taking a line, finishing the plan and checking the flight each come to an end.
+- Taking a line, finishing the plan and checking the flight each come to an end. None of them can
+  panic, and nor can printing the report.
 - In this program's own code, nothing overflows and no index is out of range. The one exception is
   the count of lines, which is checked at run time against 2^63.
 

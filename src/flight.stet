@@ -36,6 +36,7 @@ pub fn Flight.check(self) -> Findings {
   // Nobody is cleared for a flight that leaves the envelope, or refused one that doesn't.
   claim result.is_inside() == @stays_inside()
   claim terminates
+  claim never panics
 
   outside = runs.find_outside(@answers())
   Findings {

@@ -156,6 +156,7 @@ fn read_flight(take reader: io.Reader) -> Flight {
 
 fn print_report(findings: Findings) {
   claim if succeeds { io.printed() == layout.report(findings) }
+  claim never panics
 
   var piece = report.opening(findings)
   for at, excursion in findings.excursions {

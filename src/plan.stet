@@ -59,6 +59,7 @@ pub fn Plan.add_line(edit self, line: [u8]) {
   claim if succeeds { @entries == rules.after_line(old @entries, line) }
   claim if fails problem { rules.after_line(old @entries, line) fails problem }
   claim terminates
+  claim never panics
 
   record = records.parse(line) else return
   match record {
@@ -117,6 +118,7 @@ pub fn Plan.finish(take self) -> Flight {
   }
 
   claim terminates
+  claim never panics
 
   if @vertices.is_empty() { fail PlanProblem.missing_envelope }
   if @vertices.size < envelope.min_vertices { fail PlanProblem.short_envelope }
