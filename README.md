@@ -44,6 +44,8 @@ means exactly that no step is outside. Exit 2 comes exactly when the arguments o
 a read or a write fails, or the file is seen to change while it's read. Bad input prints nothing on
 standard output.
 
+- The arguments are judged before anything is read. The input is read once, and it's standard input
+  only when no file is named (src/main.stet).
 - A line is split into fields and read as the spec says, or gets the spec's first error. A number is
   exactly the value written (src/records.stet).
 - An accepted line adds its own record and nothing else. Takeoff is the sum over every load and
@@ -80,7 +82,7 @@ the standard streams. Which files it may read is checked at run time (package.st
   and if it runs out, the runtime exits with 102.
 
 ## What's only tested
-- Opening the file that's named, and cutting its bytes into lines.
+- That the file's name is passed on as it's written, and cutting the file's bytes into lines.
 - That a file that's saved during a check gets the answer for one whole version, or `unreadable`.
   A save is noticed by the file's size and time. So one that keeps both is missed, as is one that
   began before the check, or one behind a pipe or a standard input that's partly read or writable.

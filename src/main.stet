@@ -93,6 +93,9 @@ fn read_input(path: Path?) -> Flight {
     is_first_fault(failure) or (failure is :unreadable and is_file_at_fault())
   }
 
+  claim before io.open(opened) { path == some(opened) }
+  claim before io.open_stdin { path is none }
+  claim before io.stdin { path is none }
   claim before io.File.reader(_, at, max_bytes) { at == 0 and max_bytes == system.no_limit }
   claim never uses files except [
     io.open,
@@ -194,6 +197,10 @@ fn message(failure: Failure) -> Text {
 
 fn main() -> u8 uses Env.args, files.read, Stdin, Stdout, Log {
   claim result <= 2
+
+  // The arguments are always judged, and the input is the one that they name.
+  claim before read_input(path) { last input_path returned named and named == path }
+  claim read_input.calls.size <= 1
 
   // Exit 0 or 1 comes with the whole, right report on the input, and 0 means that no step is
   // outside.
