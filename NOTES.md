@@ -7,8 +7,11 @@
   "before reading". Lines are judged as they arrive, so a bad line before the failed read wins.
 - Is `unreadable` the right answer for a file that's saved while it's being read? The spec doesn't
   say. Reading it again would give an answer more often.
-- What should happen when the input doesn't fit in memory? The spec sets no limit on its size, and P7
-  allows only exit 0, 1 or 2. Today the runtime ends the program with 102, which breaks rule 6.
+- What should happen when the input doesn't fit in memory? The spec sets no limit on its size, and
+  P7 allows only exit 0, 1 or 2. Today it exits with 102 or is killed by the system, which breaks
+  rule 6.
+- Should a plan have to end with a marker? The spec has none. So a plan that's cut short, by a
+  pipe's writer that dies or a save that's half done, can get `inside` for the lines that are there.
 
 ## Rules that must always hold
 1. I'm never told "inside" if the aircraft leaves the envelope at any step, even by less than the

@@ -40,9 +40,9 @@ measurements, and not limits.
 ## What's proved
 The proofs run from the lines that are read to the bytes that are printed and the exit code
 (`main` in src/main.stet). Exit 0 or 1 comes with the whole, right report on those lines, and 0
-means exactly that no step is outside. Exit 2 comes exactly when the arguments or the input are bad,
-a read or a write fails, or the file is seen to change while it's read. Bad input prints nothing on
-standard output.
+means exactly that no step is outside. Exit 2 comes when the arguments or the input are bad, or a
+read or a write fails. Its only other cause is a file that changes while it's read. Bad input prints
+nothing on standard output.
 
 - The arguments are judged before anything is read. The input is read once, and it's standard input
   only when no file is named (src/main.stet).
@@ -75,17 +75,19 @@ the standard streams. Which files it may read is checked at run time (package.st
 ### Where the proofs stop
 - They compare the code with the spec as it's written out in src/grammar.stet (a line),
   src/rules.stet (the records), src/layout.stet (the report) and the spec functions of
-  src/envelope.stet, src/polygon.stet, src/fuel.stet and src/flight.stet. A misreading of SPEC.md
-  there would be proved too. The tests, which use none of those, are the check on that.
+  src/envelope.stet, src/polygon.stet, src/fuel.stet, src/runs.stet, src/flight.stet and
+  src/main.stet. A misreading of SPEC.md there would be proved too. The tests, which use none of
+  those, are the check on that.
 - They assume the claims of Stet's standard library, and take the lines as its reader gives them.
-- They're about runs that end. Memory grows with the names, burns, excursions and the longest line,
-  and if it runs out, the runtime exits with 102.
+- They're about runs that end. Memory grows with the names, burns, excursions and the longest line.
+  A line takes about twice its size, even if it's a comment, and a load about 110 bytes. If memory
+  runs out, the program exits with 102 or is killed by the system.
 
 ## What's only tested
 - That the file's name is passed on as it's written, and cutting the file's bytes into lines.
 - That a file that's saved during a check gets the answer for one whole version, or `unreadable`.
-  A save is noticed by the file's size and time. So one that keeps both is missed, as is one that
-  began before the check, or one behind a pipe or a standard input that's partly read or writable.
+  A save is noticed by the file's size and time, so one that changes neither during the check is
+  missed. Nothing is noticed through a pipe, or on a standard input that's partly read or writable.
 - The text of an error line: the spelling of its word, and that it shows the failure that was found.
   Every word has a test.
 - That the whole output agrees with a model that uses exact fractions, also with the vertices
