@@ -3,6 +3,7 @@ import ./envelope { meets_r8 }
 import ./fuel { Burn, Takeoff, Tracker }
 import ./polygon { Vertex }
 import ./runs { Run }
+import ./sheet { Phase, Sheet, Weighing }
 import ./units { Mass, State }
 
 // The steps run from 0 to last_step, which is the total burn.
@@ -11,22 +12,34 @@ pub type Flight {
   pub readonly takeoff: Takeoff,
   pub readonly burns: List<Burn>,
   pub readonly last_step: Mass,
+  pub readonly sheet: Sheet?,  // This is none unless the plan is a load sheet.
 }
   claim @last_step == fuel.total(@burns) and @last_step < @takeoff.mass
   // Only a Flight can be checked, so no verdict is ever given on a bad envelope.
   claim 3 <= @envelope.size <= 100 and meets_r8(@envelope)
 
-pub fn Flight.new(take envelope: List<Vertex>, takeoff: Takeoff, take burns: List<Burn>) -> Flight {
+pub fn Flight.new(
+  take envelope: List<Vertex>,
+  takeoff: Takeoff,
+  take burns: List<Burn>,
+  take sheet: Sheet? = none,
+) -> Flight {
   proved require fuel.total(burns) < takeoff.mass
   proved require 3 <= envelope.size <= 100 and meets_r8(envelope)
 
   last_step = burns.sum(burn => burn.amount)
-  Flight { envelope, takeoff, burns, last_step }
+  Flight { envelope, takeoff, burns, last_step, sheet }
 }
 
 pub data Position { state: State, is_inside: Bool } where state.mass > 0
 pub data Excursion { steps: Run, start: State } where start.mass > 0
-pub data Findings { takeoff: Position, landing: Position, excursions: List<Excursion> }
+
+pub data Findings {
+  takeoff: Position,
+  landing: Position,
+  excursions: List<Excursion>,
+  phases: List<Weighing>,  // This is empty unless the plan is a load sheet.
+}
 
 pub fn Findings.is_inside(self) -> Bool { @excursions.is_empty() }
 
@@ -39,11 +52,10 @@ pub fn Flight.check(self) -> Findings {
   claim never panics
 
   outside = runs.find_outside(@answers())
-  Findings {
-    takeoff: @position_at(0),
-    landing: @position_at(@last_step),
-    excursions: @excursions(outside),
-  }
+  takeoff = @position_at(0)
+  landing = @position_at(@last_step)
+  phases = if @sheet is some(given) { given.check(takeoff, landing) } else { [] }
+  Findings { takeoff, landing, excursions: @excursions(outside), phases }
 }
 
 fn Flight.position_at(self, step: Mass) -> Position {
@@ -88,9 +100,26 @@ pub spec fn Flight.has_findings(self, findings: Findings) -> Bool {
     and @is_position_at(@last_step, findings.landing)
     and (every step in 0..=@last_step { runs.covers(outside, step) == not @is_inside_at(step) })
     and runs.are_apart(outside, @last_step + 1)
-    and every excursion in findings.excursions {
+    and (every excursion in findings.excursions {
       @is_state_at(excursion.steps.from, excursion.start)
+    })
+    and if @sheet is some(given) {
+      findings.phases.size == 4
+        and every phase: Phase { @is_weighing(given, phase, findings.phases[Int(phase)]) }
+    } else {
+      findings.phases.size == 0
     }
+}
+
+// R12: the main envelope judges takeoff and landing, and no other phase.
+spec fn Flight.is_weighing(self, given: Sheet, phase: Phase, found: Weighing) -> Bool {
+  found.phase == phase and match phase {
+    :ramp => found.state == given.ramp and found.is_in_main_envelope is none
+    :takeoff => @is_state_at(0, found.state) and found.is_in_main_envelope == @is_inside_at(0)
+    :landing => @is_state_at(@last_step, found.state)
+      and found.is_in_main_envelope == @is_inside_at(@last_step)
+    :zero_fuel => found.state == given.zero_fuel and found.is_in_main_envelope is none
+  }
 }
 
 pub spec fn Flight.stays_inside(self) -> Bool {

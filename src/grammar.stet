@@ -11,6 +11,7 @@ pub spec type Entry =
   | load(name: List<u8>, mass: Mass, arm: Arm)
   | tank(name: List<u8>, mass: Mass, arm: Arm)
   | burn(name: List<u8>, amount: Mass)
+  | taxi(name: List<u8>, amount: Mass)
 
 // The line comes without its LF. Returns none if it has no fields.
 pub spec fn entry(line: [u8]) -> Entry? fails LineProblem {
@@ -31,6 +32,8 @@ pub spec fn entry(line: [u8]) -> Entry? fails LineProblem {
   if keyword == "tank" {
     return :tank(name(fields[1]), mass(fields[2]), arm(fields[3]))
   }
+
+  if keyword == "taxi" { return :taxi(name(fields[1]), mass(fields[2])) }
 
   :burn(name(fields[1]), mass(fields[2]))
 }
@@ -55,7 +58,7 @@ pub spec fn is_blank(byte: u8) -> Bool { byte == ' ' or byte == '\t' }
 
 // How many fields a record has, with its keyword.
 spec fn record_size(keyword: [u8]) -> Int? {
-  if keyword == "point" or keyword == "burn" { return 3 }
+  if keyword == "point" or keyword == "burn" or keyword == "taxi" { return 3 }
   if keyword == "load" or keyword == "tank" { return 4 }
   none
 }

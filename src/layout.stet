@@ -1,6 +1,7 @@
 // Standard output in the spec's own terms, for the claims about printing. None of this runs.
 import ./flight { Excursion, Findings, Position }
 import ./grammar
+import ./sheet { Phase, Weighing }
 import ./units { State }
 
 pub spec fn report(findings: Findings) -> [u8] {
@@ -8,7 +9,27 @@ pub spec fn report(findings: Findings) -> [u8] {
 }
 
 pub spec fn opening(findings: Findings) -> [u8] {
+  if findings.phases.size > 0 { return findings.phases.flat_map(found => phase_line(found)) }
   "takeoff " + position(findings.takeoff) + "\n" + "landing " + position(findings.landing) + "\n"
+}
+
+pub spec fn phase_line(found: Weighing) -> [u8] {
+  phase_name(found.phase) + " " + mass_and_cg(found.state) + " " + phase_state(found) + "\n"
+}
+
+pub spec fn phase_name(phase: Phase) -> [u8] {
+  match phase {
+    :ramp => "ramp"
+    :takeoff => "takeoff"
+    :landing => "landing"
+    :zero_fuel => "zero-fuel"
+  }
+}
+
+// R14.
+spec fn phase_state(found: Weighing) -> [u8] {
+  if found.is_in_main_envelope == false { return "outside" }
+  if found.is_in_main_envelope is none { "unchecked" } else { "inside" }
 }
 
 pub spec fn excursion_lines(excursions: [Excursion]) -> [u8] {

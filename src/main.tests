@@ -77,6 +77,33 @@ test "a flight that enters by the tip of a notch" with scenarios {
   })
 }
 
+test "taxi fuel is gone before takeoff, wherever its lines stand" with scenarios {
+  input = "{envelope_lines}load plane 800 2.5\ntank fwd 110 1.5\ntank aft 105 3.5\n"
+    + "burn fwd 100\ntaxi aft 5\nburn aft 100\ntaxi fwd 10\n"
+  with_tool(() => {
+    expect run_command("", input: input) == printed(1, [
+      "ramp 1015.0 2.495 unchecked",
+      "takeoff 1000.0 2.500 inside",
+      "landing 800.0 2.500 inside",
+      "zero-fuel 800.0 2.500 unchecked",
+      "excursion 91.0 111.1 909.0 2.600",
+      "verdict outside",
+    ])
+  })
+}
+
+test "even a zero taxi makes a load sheet" with scenarios {
+  with_tool(() => {
+    expect run_command("", input: "{aircraft}taxi aft 0\n") == printed(0, [
+      "ramp 1000.0 2.500 unchecked",
+      "takeoff 1000.0 2.500 inside",
+      "landing 1000.0 2.500 inside",
+      "zero-fuel 800.0 2.500 unchecked",
+      "verdict inside",
+    ])
+  })
+}
+
 const bad_inputs: List<(Text, Text)> = [
   ("\u{feff}point 0 0\n", "error line 1: unknown-record"),
   ("load a 1\n", "error line 1: missing-field"),
@@ -89,6 +116,7 @@ const bad_inputs: List<(Text, Text)> = [
   ("load a 1 1\ntank a 1 1\n", "error line 2: duplicate-name"),
   ("load a 1 1\nburn a 1\n", "error line 2: unknown-tank"),
   ("tank t 10 1\nburn t 6\nburn t 4.1\n", "error line 3: overdrawn"),
+  ("tank t 10 1\nburn t 6\ntaxi t 4\ntaxi t 0.1\n", "error line 4: overdrawn"),
   ("", "error: missing-envelope"),
   ("point 0 0\npoint 1 1\n", "error: short-envelope"),
   ("point 0 0\npoint 2 2\npoint 2 0\npoint 0 2\nload a 1 1\n", "error: bad-envelope"),

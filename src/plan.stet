@@ -6,7 +6,8 @@ import ./grammar { Entry }
 import ./polygon { Vertex }
 import ./records { LineProblem }
 import ./rules
-import ./units { Arm, Mass, max_arm, max_mass }
+import ./sheet { Phase, Sheet }
+import ./units { Arm, Mass, State, max_arm, max_mass }
 
 pub table PlanProblem | word: Str {
   missing_envelope    | "missing-envelope"
@@ -16,33 +17,71 @@ pub table PlanProblem | word: Str {
   too_heavy           | "too-heavy"
 }
 
-// A load or a tank. `remaining` is what the burns so far have left of its mass.
-data Item { mass: Mass, arm: Arm, is_tank: Bool, remaining: Mass }
+// A load or a tank. `mass` is at the ramp. `at_takeoff` is what the taxi lines so far have left of
+// it, and `remaining` is what they and the burns have left.
+data Item { mass: Mass, arm: Arm, is_tank: Bool, at_takeoff: Mass, remaining: Mass }
+
+fn Item.new(mass: Mass, arm: Arm, is_tank: Bool) -> Item {
+  Item { mass, arm, is_tank, at_takeoff: mass, remaining: mass }
+}
+
+fn Item.mass_in(self, phase: Phase) -> Mass {
+  match phase {
+    :ramp => @mass
+    :takeoff => @at_takeoff
+    :landing => @remaining
+    :zero_fuel => if @is_tank { 0 } else { @mass }
+  }
+}
+
+fn Item.draw(edit self, amount: Mass) {
+  if not @is_tank { fail LineProblem.unknown_tank }
+
+  draw = fuel.draw(@remaining, amount)
+  if not draw.is_allowed { fail LineProblem.overdrawn }
+  @remaining = draw.remaining
+}
 
 pub type Plan {
   vertices: List<Vertex> = [],
   items: Map<Text, Item> = Map(),
   burns: List<Burn> = [],
+  is_load_sheet: Bool = false,
   pub readonly entries: ProofOnly<List<Entry>> = proof_only([]),  // Every record accepted so far.
 }
   // The plan holds just what those records say.
   claim @vertices == rules.points(@entries)
   claim @burns == rules.burns(@entries)
   claim fuel.total(@burns) == rules.total_burn(@entries)
-  claim @items.values().sum(item => item.mass) == rules.takeoff_mass(@entries)
-  claim @items.values().sum(item => item.mass * item.arm) == rules.takeoff_moment(@entries)
+  claim @is_load_sheet == rules.is_load_sheet(@entries)
+  claim mass_in(@items.values(), :ramp) == rules.ramp_mass(@entries)
+  claim moment_in(@items.values(), :ramp) == rules.ramp_moment(@entries)
+  claim mass_in(@items.values(), :takeoff) == rules.takeoff_mass(@entries)
+  claim moment_in(@items.values(), :takeoff) == rules.takeoff_moment(@entries)
+  claim mass_in(@items.values(), :zero_fuel) == rules.zero_fuel_mass(@entries)
+  claim moment_in(@items.values(), :zero_fuel) == rules.zero_fuel_moment(@entries)
   claim every name: Text { is_item_for(@items.get(name), name.bytes, @entries) }
 
   claim @vertices.size <= envelope.max_vertices
-  // All the fuel that's burned came out of a tank that held it.
-  claim fuel.total(@burns) + @items.values().sum(item => item.remaining)
-    == @items.values().sum(item => item.mass)
+  // All the fuel that's burned came out of a tank that still held it at takeoff.
+  claim fuel.total(@burns) + mass_in(@items.values(), :landing)
+    == mass_in(@items.values(), :takeoff)
   claim every _, item in @items { item.is_tank or item.remaining == item.mass }
+  claim every _, item in @items { item.remaining <= item.at_takeoff <= item.mass }
+
+spec fn mass_in(items: [Item], phase: Phase) -> Int { items.sum(item => item.mass_in(phase)) }
+
+spec fn moment_in(items: [Item], phase: Phase) -> Int {
+  items.sum(item => item.mass_in(phase) * item.arm)
+}
 
 spec fn is_item_for(found: Item?, name: [u8], entries: [Entry]) -> Bool {
   burned = rules.burned_from(entries, name)
-  item = found else return rules.named(entries, name) is none and burned == 0
-  rules.named(entries, name) == item.entry(name) and item.remaining == item.mass - burned
+  taxied = rules.taxied_from(entries, name)
+  item = found else return rules.named(entries, name) is none and burned == 0 and taxied == 0
+  rules.named(entries, name) == item.entry(name)
+    and item.at_takeoff == item.mass - taxied
+    and item.remaining == item.mass - taxied - burned
 }
 
 spec fn Item.entry(self, name: [u8]) -> Entry {
@@ -64,9 +103,10 @@ pub fn Plan.add_line(edit self, line: [u8]) {
   record = records.parse(line) else return
   match record {
     :point(vertex) => @add_vertex(vertex)
-    :load(name, mass, arm) => @add_item(name, Item { mass, arm, is_tank: false, remaining: mass })
-    :tank(name, mass, arm) => @add_item(name, Item { mass, arm, is_tank: true, remaining: mass })
+    :load(name, mass, arm) => @add_item(name, Item(mass, arm, is_tank: false))
+    :tank(name, mass, arm) => @add_item(name, Item(mass, arm, is_tank: true))
     :burn(name, amount) => @add_burn(name, amount)
+    :taxi(name, amount) => @add_taxi(name, amount)
   }
 }
 
@@ -77,7 +117,7 @@ fn Plan.add_vertex(edit self, vertex: Vertex) {
 }
 
 fn Plan.add_item(edit self, name: Str, item: Item) {
-  proved require item.remaining == item.mass
+  proved require item.remaining == item.mass and item.at_takeoff == item.mass
 
   if @items.has(name) { fail LineProblem.duplicate_name }
   @items[name] = item
@@ -89,15 +129,22 @@ fn Plan.add_burn(edit self, name: Str, amount: Mass) {
     == ((old @items).get(name) is some(tank) and tank.is_tank and amount <= tank.remaining)
 
   edit tank = @items.get(name) else fail LineProblem.unknown_tank
-  if not tank.is_tank { fail LineProblem.unknown_tank }
-
-  draw = fuel.draw(tank.remaining, amount)
-  if not draw.is_allowed { fail LineProblem.overdrawn }
-  tank.remaining = draw.remaining
+  tank.draw(amount)
 
   // A zero burn changes nothing (R3), and there may be any number of them.
   if amount > 0 { @burns.push(Burn { amount, arm: tank.arm }) }
   @entries = proof_only(@entries + [:burn(name.bytes, amount)])
+}
+
+fn Plan.add_taxi(edit self, name: Str, amount: Mass) {
+  claim succeeds
+    == ((old @items).get(name) is some(tank) and tank.is_tank and amount <= tank.remaining)
+
+  edit tank = @items.get(name) else fail LineProblem.unknown_tank
+  tank.draw(amount)
+  tank.at_takeoff -= amount
+  @is_load_sheet = true
+  @entries = proof_only(@entries + [:taxi(name.bytes, amount)])
 }
 
 pub fn Plan.finish(take self) -> Flight {
@@ -109,8 +156,8 @@ pub fn Plan.finish(take self) -> Flight {
 
   // R2.
   claim if succeeds {
-    result.takeoff.mass == (old @items).values().sum(item => item.mass)
-      and result.takeoff.moment == (old @items).values().sum(item => item.mass * item.arm)
+    result.takeoff.mass == mass_in((old @items).values(), :takeoff)
+      and result.takeoff.moment == moment_in((old @items).values(), :takeoff)
   }
 
   claim if succeeds {
@@ -125,17 +172,34 @@ pub fn Plan.finish(take self) -> Flight {
   if not envelope.is_simple(@vertices) { fail PlanProblem.bad_envelope }
 
   items = @items.values()
-  if items.all(item => item.remaining == 0) { fail PlanProblem.no_mass }
-  takeoff = add_up(items) else fail PlanProblem.too_heavy
-  Flight.new(@vertices, takeoff, @burns)
+  if is_weightless(items, :landing) { fail PlanProblem.no_mass }
+  if @is_load_sheet and is_weightless(items, :zero_fuel) { fail PlanProblem.no_mass }
+
+  // No phase is heavier than ramp, so only the first of these can fail.
+  ramp = add_up(items, :ramp)
+  takeoff = add_up(items, :takeoff)
+  zero_fuel = add_up(items, :zero_fuel)
+
+  load_sheet = if @is_load_sheet { some(Sheet { ramp, zero_fuel }) } else { none }
+  Flight.new(@vertices, Takeoff { mass: takeoff.mass, moment: takeoff.moment }, @burns, load_sheet)
 }
 
-// Returns none as soon as the mass passes its limit, since the moment could overflow after that.
-fn add_up(items: [Item]) -> Takeoff? {
-  claim (result is none) == (items.sum(item => item.mass) > max_mass)
-  claim if result is some(takeoff) {
-    takeoff.mass == items.sum(item => item.mass)
-      and takeoff.moment == items.sum(item => item.mass * item.arm)
+fn is_weightless(items: [Item], phase: Phase) -> Bool {
+  claim result == (mass_in(items, phase) == 0)
+
+  items.all(item => item.mass_in(phase) == 0)
+}
+
+// Fails as soon as the mass passes its limit, since the moment could overflow after that.
+fn add_up(items: [Item], phase: Phase) -> State {
+  claim if mass_in(items, phase) > max_mass {
+    fails :too_heavy
+  } else {
+    succeeds and result.mass == mass_in(items, phase) and result.moment == moment_in(items, phase)
+  }
+
+  claim if succeeds {
+    0 <= result.mass <= max_mass and result.moment.abs() <= fuel.max_moment
   }
 
   var mass: Mass = 0, moment = 0
@@ -143,9 +207,10 @@ fn add_up(items: [Item]) -> Takeoff? {
     // The limit on mass is what keeps the moment within 64 bits.
     invariant moment.abs() <= mass * max_arm
 
-    mass = try Mass.of(mass + item.mass)
-    moment += item.mass * item.arm
+    aboard = item.mass_in(phase)
+    mass = Mass.of(mass + aboard) else fail PlanProblem.too_heavy
+    moment += aboard * item.arm
   }
 
-  Takeoff { mass, moment }
+  State { mass, moment }
 }

@@ -49,3 +49,26 @@ test "loads whose moment would pass 64 bits are just too heavy" {
   for i in 0..5000 { input.add("load l{i} 2000000 100000\n") }
   expect read(input) fails :too_heavy
 }
+
+test "each taxi leaves at its own tank's arm, and zero-fuel is the loads alone" {
+  found = read("tank a 2 -1\ntaxi a 1\nload A 3 2\ntank b 1 4\ntaxi b 0.2\ntaxi b 0.3\n{triangle}")
+  expect found.sheet?.ramp == State { mass: 60, moment: 80_000 }
+  expect found.takeoff == Takeoff { mass: 45, moment: 70_000 }
+  expect found.sheet?.zero_fuel == State { mass: 30, moment: 60_000 }
+  expect found.burns.is_empty()
+}
+
+test "taxi and burn lines draw on the same fuel of an earlier tank" {
+  expect read(each("taxi a 0\ntank a 1 1", "load a 1 1\ntaxi a 0")) fails :unknown_tank
+  expect read(
+    "tank a 10 1\ntank b 10 1\n{each("taxi", "burn")} a 6\n{each("taxi", "burn")} a 4.1"
+  ) fails :overdrawn
+}
+
+test "only a load sheet needs loads, and its ramp mass is the one that's too heavy" {
+  expect read("{triangle}load a 0 1\ntank t 1 1").sheet is none
+  expect read("{triangle}load a 0 1\ntank t 1 1\ntaxi t 0") fails :no_mass
+  expect read("{triangle}tank s 2000000 1\ntank t 1 1\ntaxi t 1") fails :no_mass
+  expect read("{triangle}load a 0.1 1\ntank t 2000000 1\ntaxi t 1") fails :too_heavy
+  expect read("{triangle}load a 0.1 1\ntank t 1999999.9 1\ntaxi t 1").sheet?.ramp.mass == max_mass
+}

@@ -8,6 +8,7 @@ pub type Record =
   | load(name: Str, mass: Mass, arm: Arm)
   | tank(name: Str, mass: Mass, arm: Arm)
   | burn(name: Str, amount: Mass)
+  | taxi(name: Str, amount: Mass)
 
 pub table LineProblem | word: Str {
   unknown_record      | "unknown-record"
@@ -33,6 +34,7 @@ pub spec fn Record.entry(self) -> Entry {
     :load(name, mass, arm) => :load(name.bytes, mass, arm)
     :tank(name, mass, arm) => :tank(name.bytes, mass, arm)
     :burn(name, amount) => :burn(name.bytes, amount)
+    :taxi(name, amount) => :taxi(name.bytes, amount)
   }
 }
 
@@ -52,9 +54,10 @@ pub fn parse(line: [u8]) -> Record? {
     ["load", name, mass, arm] => :load(parse_name(name), parse_mass(mass), parse_arm(arm))
     ["tank", name, mass, arm] => :tank(parse_name(name), parse_mass(mass), parse_arm(arm))
     ["burn", name, amount] => :burn(parse_name(name), parse_mass(amount))
-    ["point" | "burn", _, _, _, ..] | ["load" | "tank", _, _, _, _, ..] =>
+    ["taxi", name, amount] => :taxi(parse_name(name), parse_mass(amount))
+    ["point" | "burn" | "taxi", _, _, _, ..] | ["load" | "tank", _, _, _, _, ..] =>
       fail LineProblem.extra_field
-    ["point" | "burn" | "load" | "tank", ..] => fail LineProblem.missing_field
+    ["point" | "burn" | "taxi" | "load" | "tank", ..] => fail LineProblem.missing_field
     else => fail LineProblem.unknown_record
   }
 }

@@ -3,6 +3,7 @@ test "each record is read in tenths and thousandths" {
   expect parse("load Pilot_1 80.5 0.125") == :load("Pilot_1", 805, 125)
   expect parse("tank - 007 -0") == :tank("-", 70, 0)
   expect parse("burn main 0.1") == :burn("main", 1)
+  expect parse("taxi main 0.1") == :taxi("main", 1)
 }
 
 test "blanks, a comment and one CR are ignored" {
@@ -28,6 +29,13 @@ test "the keyword is checked first, then the count of fields, then each field fr
   expect parse(each("load ! x x", "tank ! x x", "burn ! x")) fails :bad_name
   expect parse(each("load a x 100001", "point x 2000001")) fails :bad_number
   expect parse(each("load a 2000001 x", "tank a 2000001 x", "point 100001 x")) fails :range
+}
+
+test "a load sheet's records are checked in the same order" {
+  expect parse(each("taxi", "taxi !")) fails :missing_field
+  expect parse("taxi ! 1 1") fails :extra_field
+  expect parse("taxi ! x") fails :bad_name
+  expect parse("taxi a -1") fails :bad_number
 }
 
 test "a name has up to 32 ASCII letters, digits, underscores and hyphens" {

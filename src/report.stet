@@ -1,13 +1,26 @@
 // Writes a flight's findings as the lines of standard output.
 import ./flight { Excursion, Findings, Position }
 import ./layout
+import ./sheet { Weighing }
 import ./units { State, arm_text, mass_text, rounded_cg }
 
-// Returns the takeoff and landing lines.
+// Returns the takeoff and landing lines, or a load sheet's line for each phase.
 pub fn opening(findings: Findings) -> Text {
   claim result.bytes == layout.opening(findings)
 
-  "takeoff {position_text(findings.takeoff)}\nlanding {position_text(findings.landing)}\n"
+  if findings.phases.is_empty() {
+    return "takeoff {position_text(findings.takeoff)}\nlanding {position_text(findings.landing)}\n"
+  }
+
+  var text = ""
+  for weighing in findings.phases { text.add(phase_line(weighing)) }
+  text
+}
+
+fn phase_line(weighing: Weighing) -> Text {
+  claim result.bytes == layout.phase_line(weighing)
+
+  "{weighing.phase.word} {state_text(weighing.state)} {weighing.status().name}\n"
 }
 
 pub fn add_excursion(edit text: Text, excursion: Excursion) {

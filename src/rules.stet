@@ -7,6 +7,7 @@ import ./grammar { Entry }
 import ./plan { PlanProblem }
 import ./polygon { Vertex }
 import ./records { LineProblem }
+import ./sheet { Sheet }
 
 // The vertices in file order.
 pub spec fn points(entries: [Entry]) -> [Vertex] {
@@ -14,8 +15,18 @@ pub spec fn points(entries: [Entry]) -> [Vertex] {
 }
 
 // R2.
-pub spec fn takeoff_mass(entries: [Entry]) -> Int { entries.sum(entry => mass_of(entry)) }
-pub spec fn takeoff_moment(entries: [Entry]) -> Int { entries.sum(entry => moment_of(entry)) }
+pub spec fn ramp_mass(entries: [Entry]) -> Int { entries.sum(entry => mass_of(entry)) }
+pub spec fn ramp_moment(entries: [Entry]) -> Int { entries.sum(entry => moment_of(entry)) }
+pub spec fn takeoff_mass(entries: [Entry]) -> Int { ramp_mass(entries) - total_taxi(entries) }
+pub spec fn takeoff_moment(entries: [Entry]) -> Int { ramp_moment(entries) - taxi_moment(entries) }
+
+pub spec fn zero_fuel_mass(entries: [Entry]) -> Int {
+  entries.sum(entry => if entry is :load(_, mass, _) { mass } else { 0 })
+}
+
+pub spec fn zero_fuel_moment(entries: [Entry]) -> Int {
+  entries.sum(entry => if entry is :load(_, mass, arm) { mass * arm } else { 0 })
+}
 
 spec fn mass_of(entry: Entry) -> Int {
   if entry is :load(_, mass, _) | :tank(_, mass, _) { mass } else { 0 }
@@ -43,6 +54,29 @@ pub spec fn total_burn(entries: [Entry]) -> Int {
 
 pub spec fn burned_from(entries: [Entry], tank: [u8]) -> Int {
   entries.sum(entry => if entry is :burn(name, amount) and name == tank { amount } else { 0 })
+}
+
+pub spec fn total_taxi(entries: [Entry]) -> Int {
+  entries.sum(entry => if entry is :taxi(_, amount) { amount } else { 0 })
+}
+
+pub spec fn taxied_from(entries: [Entry], tank: [u8]) -> Int {
+  entries.sum(entry => if entry is :taxi(name, amount) and name == tank { amount } else { 0 })
+}
+
+// Each amount counts at the arm of the earlier tank that it names.
+pub spec fn taxi_moment(entries: [Entry]) -> Int {
+  last = entries.last() else return 0
+  earlier = entries[..entries.size - 1]
+  if last is :taxi(name, amount) and named(earlier, name) is some(:tank(_, _, arm)) {
+    return taxi_moment(earlier) + amount * arm
+  }
+
+  taxi_moment(earlier)
+}
+
+pub spec fn is_load_sheet(entries: [Entry]) -> Bool {
+  any entry in entries { entry is :taxi(_, _) }
 }
 
 // The load or tank that has this name.
@@ -77,9 +111,10 @@ pub spec fn refusal(earlier: [Entry], entry: Entry) -> LineProblem? {
     } else {
       :duplicate_name
     }
-    :burn(name, amount) => {
+    :burn(name, amount) | :taxi(name, amount) => {
       some(:tank(_, mass, _)) = named(earlier, name) else return :unknown_tank
-      if amount > mass - burned_from(earlier, name) { :overdrawn } else { none }
+      drawn = burned_from(earlier, name) + taxied_from(earlier, name)
+      if amount > mass - drawn { :overdrawn } else { none }
     }
   }
 }
@@ -91,7 +126,8 @@ pub spec fn final_refusal(entries: [Entry]) -> PlanProblem? {
   if vertices.size < 3 { return :short_envelope }
   if not envelope.meets_r8(vertices) { return :bad_envelope }
   if takeoff_mass(entries) - total_burn(entries) <= 0 { return :no_mass }
-  if takeoff_mass(entries) > 2_000_000_0 { return :too_heavy }
+  if is_load_sheet(entries) and zero_fuel_mass(entries) == 0 { return :no_mass }
+  if ramp_mass(entries) > 2_000_000_0 { return :too_heavy }
   none
 }
 
@@ -101,4 +137,13 @@ pub spec fn describe(entries: [Entry], flight: Flight) -> Bool {
     and flight.takeoff.moment == takeoff_moment(entries)
     and flight.burns == burns(entries)
     and flight.last_step == total_burn(entries)
+    and (flight.sheet is not none) == is_load_sheet(entries)
+    and if flight.sheet is some(sheet) { describe_sheet(entries, sheet) }
+}
+
+pub spec fn describe_sheet(entries: [Entry], sheet: Sheet) -> Bool {
+  sheet.ramp.mass == ramp_mass(entries)
+    and sheet.ramp.moment == ramp_moment(entries)
+    and sheet.zero_fuel.mass == zero_fuel_mass(entries)
+    and sheet.zero_fuel.moment == zero_fuel_moment(entries)
 }
