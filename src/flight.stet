@@ -41,13 +41,16 @@ pub data Findings {
   phases: List<Weighing>,  // This is empty unless the plan is a load sheet.
 }
 
-pub fn Findings.is_inside(self) -> Bool { @excursions.is_empty() }
+pub fn Findings.is_inside(self) -> Bool {
+  @excursions.is_empty() and @phases.all(weighing => weighing.status() is not :outside)
+}
 
 pub fn Flight.check(self) -> Findings {
   claim @has_findings(result)
 
-  // Nobody is cleared for a flight that leaves the envelope, or refused one that doesn't.
-  claim result.is_inside() == @stays_inside()
+  // Nobody is cleared for a flight that leaves the main envelope or breaks a phase's bounds, or
+  // refused one that does neither.
+  claim result.is_inside() == (@stays_inside() and @keeps_bounds())
   claim terminates
   claim never panics
 
@@ -113,7 +116,7 @@ pub spec fn Flight.has_findings(self, findings: Findings) -> Bool {
 
 // R12: the main envelope judges takeoff and landing, and no other phase.
 spec fn Flight.is_weighing(self, given: Sheet, phase: Phase, found: Weighing) -> Bool {
-  found.phase == phase and match phase {
+  found.phase == phase and found.limit == given.bounds[Int(phase)].limit and match phase {
     :ramp => found.state == given.ramp and found.is_in_main_envelope is none
     :takeoff => @is_state_at(0, found.state) and found.is_in_main_envelope == @is_inside_at(0)
     :landing => @is_state_at(@last_step, found.state)
@@ -124,6 +127,14 @@ spec fn Flight.is_weighing(self, given: Sheet, phase: Phase, found: Weighing) ->
 
 pub spec fn Flight.stays_inside(self) -> Bool {
   every step in 0..=@last_step { @is_inside_at(step) }
+}
+
+pub spec fn Flight.keeps_bounds(self) -> Bool {
+  given = @sheet else return true
+  given.allows(:ramp, given.ramp.mass)
+    and given.allows(:takeoff, @mass_at(0))
+    and given.allows(:landing, @mass_at(@last_step))
+    and given.allows(:zero_fuel, given.zero_fuel.mass)
 }
 
 spec fn steps_of(excursions: [Excursion]) -> [Run] { excursions.map(excursion => excursion.steps) }

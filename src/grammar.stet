@@ -3,6 +3,7 @@
 // both.
 import ./polygon { Vertex }
 import ./records { LineProblem }
+import ./sheet { Phase }
 import ./units { Arm, Mass }
 
 // A record, as a proof holds it.
@@ -12,6 +13,7 @@ pub spec type Entry =
   | tank(name: List<u8>, mass: Mass, arm: Arm)
   | burn(name: List<u8>, amount: Mass)
   | taxi(name: List<u8>, amount: Mass)
+  | limit(Phase, Mass)
 
 // The line comes without its LF. Returns none if it has no fields.
 pub spec fn entry(line: [u8]) -> Entry? fails LineProblem {
@@ -34,6 +36,7 @@ pub spec fn entry(line: [u8]) -> Entry? fails LineProblem {
   }
 
   if keyword == "taxi" { return :taxi(name(fields[1]), mass(fields[2])) }
+  if keyword == "limit" { return :limit(phase(fields[1]), mass(fields[2])) }
 
   :burn(name(fields[1]), mass(fields[2]))
 }
@@ -58,7 +61,7 @@ pub spec fn is_blank(byte: u8) -> Bool { byte == ' ' or byte == '\t' }
 
 // How many fields a record has, with its keyword.
 spec fn record_size(keyword: [u8]) -> Int? {
-  if keyword == "point" or keyword == "burn" or keyword == "taxi" { return 3 }
+  if keyword == "point" or keyword == "burn" or keyword == "taxi" or keyword == "limit" { return 3 }
   if keyword == "load" or keyword == "tank" { return 4 }
   none
 }
@@ -71,6 +74,14 @@ pub spec fn name(field: [u8]) -> [u8] fails LineProblem {
 
 spec fn is_name_byte(byte: u8) -> Bool {
   'a' <= byte <= 'z' or 'A' <= byte <= 'Z' or '0' <= byte <= '9' or byte == '_' or byte == '-'
+}
+
+pub spec fn phase(field: [u8]) -> Phase fails LineProblem {
+  if field == "ramp" { return :ramp }
+  if field == "takeoff" { return :takeoff }
+  if field == "landing" { return :landing }
+  if field == "zero-fuel" { return :zero_fuel }
+  fail :bad_phase
 }
 
 // One or more digits, then optionally `.` and exactly one digit. The result is in tenths.

@@ -28,8 +28,8 @@ pub spec fn phase_name(phase: Phase) -> [u8] {
 
 // R14.
 spec fn phase_state(found: Weighing) -> [u8] {
-  if found.is_in_main_envelope == false { return "outside" }
-  if found.is_in_main_envelope is none { "unchecked" } else { "inside" }
+  if found.fails_a_check() { return "outside" }
+  if found.limit is none and found.is_in_main_envelope is none { "unchecked" } else { "inside" }
 }
 
 pub spec fn excursion_lines(excursions: [Excursion]) -> [u8] {
@@ -47,7 +47,25 @@ pub spec fn excursion_line(excursion: Excursion) -> [u8] {
 }
 
 pub spec fn closing(findings: Findings) -> [u8] {
-  if findings.excursions.size == 0 { "verdict inside\n" } else { "verdict outside\n" }
+  findings.phases.flat_map(found => limit_line(found)) + verdict_line(findings)
+}
+
+pub spec fn limit_line(found: Weighing) -> [u8] {
+  limit = found.limit else return []
+  "limit "
+    + phase_name(found.phase)
+    + " "
+    + mass(limit)
+    + " "
+    + margin(limit - found.state.mass)
+    + if found.state.mass > limit { " outside\n" } else { " inside\n" }
+}
+
+// R10.
+spec fn verdict_line(findings: Findings) -> [u8] {
+  is_outside = findings.excursions.size > 0
+    or any found in findings.phases { found.fails_a_check() }
+  if is_outside { "verdict outside\n" } else { "verdict inside\n" }
 }
 
 pub spec fn position(at: Position) -> [u8] {
@@ -72,6 +90,10 @@ pub spec fn mass(tenths: Int) -> [u8] {
   require tenths >= 0
 
   decimal(tenths / 10) + "." + decimal(tenths % 10)
+}
+
+pub spec fn margin(tenths: Int) -> [u8] {
+  if tenths >= 0 { mass(tenths) } else { "-" + mass(tenths.abs()) }
 }
 
 pub spec fn arm(thousandths: Int) -> [u8] {

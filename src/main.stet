@@ -202,12 +202,12 @@ fn main() -> u8 uses Env.args, files.read, Stdin, Stdout, Log {
   claim before read_input(path) { last input_path returned named and named == path }
   claim read_input.calls.size <= 1
 
-  // Exit 0 or 1 comes with the whole, right report on the input, and 0 means that no step is
-  // outside.
+  // Exit 0 or 1 comes with the whole, right report on the input, and 0 means that no step and
+  // no phase is outside.
   claim if result != 2 {
     any read_input(_) returned flight {
       was_read(flight)
-        and (result == 0) == flight.stays_inside()
+        and (result == 0) == (flight.stays_inside() and flight.keeps_bounds())
         and any Flight.check(_) returned findings {
           flight.has_findings(findings) and io.printed() == layout.report(findings)
         }

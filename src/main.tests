@@ -104,16 +104,74 @@ test "even a zero taxi makes a load sheet" with scenarios {
   })
 }
 
+test "a load within its taxi allowance is inside, even exactly at its limits" with scenarios {
+  input = "point 35 1500\npoint 35 1950\npoint 41 2550\npoint 47.3 2550\npoint 47.3 1500\n"
+    + "limit ramp 2558\nlimit takeoff 2550\n"
+    + "load empty 1642 38.1\nload front 340 37\nload rear 310 73\nload bags 56 95\n"
+    + "tank wings 210 48\ntaxi wings 8\nburn wings 150\n"
+  with_tool(() => {
+    expect run_command("", input: input) == printed(0, [
+      "ramp 2558.0 44.242 inside",
+      "takeoff 2550.0 44.230 inside",
+      "landing 2400.0 43.994 inside",
+      "zero-fuel 2348.0 43.906 unchecked",
+      "limit ramp 2558.0 0.0 inside",
+      "limit takeoff 2550.0 0.0 inside",
+      "verdict inside",
+    ])
+  })
+}
+
+test "a jet over its landing and zero-fuel limits is outside, with no excursion" with scenarios {
+  input = "point 16 36000\npoint 16 63000\npoint 16.4 79000\npoint 17.1 79000\npoint 17.1 36000\n"
+    + "limit zero-fuel 62700\nlimit landing 66300\nlimit takeoff 79000\n"
+    + "load empty 42000 16.7\nload cabin 16000 16.5\nload holds 5000 17.2\n"
+    + "tank center 4200 15.4\ntank wings 7800 17.8\n"
+    + "taxi center 200\nburn center 4000\nburn wings 3600\n"
+  with_tool(() => {
+    expect run_command("", input: input) == printed(1, [
+      "ramp 75000.0 16.732 unchecked",
+      "takeoff 74800.0 16.736 inside",
+      "landing 67200.0 16.758 outside",
+      "zero-fuel 63000.0 16.689 outside",
+      "limit takeoff 79000.0 4200.0 inside",
+      "limit landing 66300.0 -900.0 outside",
+      "limit zero-fuel 62700.0 -300.0 outside",
+      "verdict outside",
+    ])
+  })
+}
+
+test "a tenth over any one limit is outside" with scenarios {
+  (phase, mass, tenth_less) = each(
+    ("ramp", "1000", "999.9"),
+    ("takeoff", "990", "989.9"),
+    ("landing", "970", "969.9"),
+    ("zero-fuel", "800", "799.9"),
+  )
+
+  plan = "{aircraft}taxi fwd 10\nburn aft 20\nlimit {phase}"
+  with_tool(() => {
+    expect run_command("", input: "{plan} {mass}").exit_code == 0
+
+    over = run_command("", input: "{plan} {tenth_less}")
+    expect over.exit_code == 1
+    expect over.stdout.ends_with("limit {phase} {tenth_less} -0.1 outside\nverdict outside\n")
+  })
+}
+
 const bad_inputs: List<(Text, Text)> = [
   ("\u{feff}point 0 0\n", "error line 1: unknown-record"),
   ("load a 1\n", "error line 1: missing-field"),
   ("\n\r\nload a 1 1 1\nnonsense", "error line 3: extra-field"),
   ("load a! 1 1\n", "error line 1: bad-name"),
+  ("limit cruise 1\n", "error line 1: bad-phase"),
   ("# note\nload a 1.25 2\n", "error line 2: bad-number"),
   ("load a 1 2\r\r\n", "error line 1: bad-number"),
   ("point 0 2000000.1", "error line 1: range"),
   ("point 0 0\n".repeat(101), "error line 101: too-many-points"),
   ("load a 1 1\ntank a 1 1\n", "error line 2: duplicate-name"),
+  ("limit landing 900\nlimit takeoff 900\nlimit landing 900\n", "error line 3: duplicate-limit"),
   ("load a 1 1\nburn a 1\n", "error line 2: unknown-tank"),
   ("tank t 10 1\nburn t 6\nburn t 4.1\n", "error line 3: overdrawn"),
   ("tank t 10 1\nburn t 6\ntaxi t 4\ntaxi t 0.1\n", "error line 4: overdrawn"),

@@ -6,7 +6,7 @@ import ./grammar { Entry }
 import ./polygon { Vertex }
 import ./records { LineProblem }
 import ./rules
-import ./sheet { Phase, Sheet }
+import ./sheet { Bounds, Phase, Sheet }
 import ./units { Arm, Mass, State, max_arm, max_mass }
 
 pub table PlanProblem | word: Str {
@@ -46,6 +46,7 @@ pub type Plan {
   vertices: List<Vertex> = [],
   items: Map<Text, Item> = Map(),
   burns: List<Burn> = [],
+  bounds: [Bounds; 4] = [Bounds {}; 4],
   is_load_sheet: Bool = false,
   pub readonly entries: ProofOnly<List<Entry>> = proof_only([]),  // Every record accepted so far.
 }
@@ -53,6 +54,7 @@ pub type Plan {
   claim @vertices == rules.points(@entries)
   claim @burns == rules.burns(@entries)
   claim fuel.total(@burns) == rules.total_burn(@entries)
+  claim rules.describe_bounds(@entries, @bounds)
   claim @is_load_sheet == rules.is_load_sheet(@entries)
   claim mass_in(@items.values(), :ramp) == rules.ramp_mass(@entries)
   claim moment_in(@items.values(), :ramp) == rules.ramp_moment(@entries)
@@ -107,6 +109,7 @@ pub fn Plan.add_line(edit self, line: [u8]) {
     :tank(name, mass, arm) => @add_item(name, Item(mass, arm, is_tank: true))
     :burn(name, amount) => @add_burn(name, amount)
     :taxi(name, amount) => @add_taxi(name, amount)
+    :limit(phase, mass) => @add_limit(phase, mass)
   }
 }
 
@@ -147,6 +150,14 @@ fn Plan.add_taxi(edit self, name: Str, amount: Mass) {
   @entries = proof_only(@entries + [:taxi(name.bytes, amount)])
 }
 
+fn Plan.add_limit(edit self, phase: Phase, mass: Mass) {
+  edit bounds = @bounds[Int(phase)]
+  if bounds.limit is not none { fail LineProblem.duplicate_limit }
+  bounds.limit = mass
+  @is_load_sheet = true
+  @entries = proof_only(@entries + [:limit(phase, mass)])
+}
+
 pub fn Plan.finish(take self) -> Flight {
   claim if rules.final_refusal(old @entries) is some(problem) {
     fails problem
@@ -180,7 +191,7 @@ pub fn Plan.finish(take self) -> Flight {
   takeoff = add_up(items, :takeoff)
   zero_fuel = add_up(items, :zero_fuel)
 
-  load_sheet = if @is_load_sheet { some(Sheet { ramp, zero_fuel }) } else { none }
+  load_sheet = if @is_load_sheet { some(Sheet { ramp, zero_fuel, bounds: @bounds }) } else { none }
   Flight.new(@vertices, Takeoff { mass: takeoff.mass, moment: takeoff.moment }, @burns, load_sheet)
 }
 

@@ -72,3 +72,9 @@ test "only a load sheet needs loads, and its ramp mass is the one that's too hea
   expect read("{triangle}load a 0.1 1\ntank t 2000000 1\ntaxi t 1") fails :too_heavy
   expect read("{triangle}load a 0.1 1\ntank t 1999999.9 1\ntaxi t 1").sheet?.ramp.mass == max_mass
 }
+
+test "each phase has at most one limit, even a zero one" {
+  expect read("limit ramp 0\nlimit ramp {each("0", "1")}") fails :duplicate_limit
+  expect read("limit ramp 0\nlimit ramp x") fails :bad_number
+  expect read("{triangle}tank t 1 1\nlimit ramp 1") fails :no_mass
+}

@@ -1,6 +1,7 @@
 // Reads one line of input, with the checks that need no other line.
 import ./grammar { Entry }
 import ./polygon { Vertex }
+import ./sheet { Phase }
 import ./units { Arm, Mass, max_arm, max_mass }
 
 pub type Record =
@@ -9,16 +10,19 @@ pub type Record =
   | tank(name: Str, mass: Mass, arm: Arm)
   | burn(name: Str, amount: Mass)
   | taxi(name: Str, amount: Mass)
+  | limit(Phase, Mass)
 
 pub table LineProblem | word: Str {
   unknown_record      | "unknown-record"
   missing_field       | "missing-field"
   extra_field         | "extra-field"
   bad_name            | "bad-name"
+  bad_phase           | "bad-phase"
   bad_number          | "bad-number"
   range               | "range"
   too_many_points     | "too-many-points"
   duplicate_name      | "duplicate-name"
+  duplicate_limit     | "duplicate-limit"
   unknown_tank        | "unknown-tank"
   overdrawn           | "overdrawn"
 }
@@ -35,6 +39,7 @@ pub spec fn Record.entry(self) -> Entry {
     :tank(name, mass, arm) => :tank(name.bytes, mass, arm)
     :burn(name, amount) => :burn(name.bytes, amount)
     :taxi(name, amount) => :taxi(name.bytes, amount)
+    :limit(phase, mass) => :limit(phase, mass)
   }
 }
 
@@ -55,9 +60,10 @@ pub fn parse(line: [u8]) -> Record? {
     ["tank", name, mass, arm] => :tank(parse_name(name), parse_mass(mass), parse_arm(arm))
     ["burn", name, amount] => :burn(parse_name(name), parse_mass(amount))
     ["taxi", name, amount] => :taxi(parse_name(name), parse_mass(amount))
-    ["point" | "burn" | "taxi", _, _, _, ..] | ["load" | "tank", _, _, _, _, ..] =>
+    ["limit", phase, mass] => :limit(parse_phase(phase), parse_mass(mass))
+    ["point" | "burn" | "taxi" | "limit", _, _, _, ..] | ["load" | "tank", _, _, _, _, ..] =>
       fail LineProblem.extra_field
-    ["point" | "burn" | "taxi" | "load" | "tank", ..] => fail LineProblem.missing_field
+    ["point" | "burn" | "taxi" | "limit" | "load" | "tank", ..] => fail LineProblem.missing_field
     else => fail LineProblem.unknown_record
   }
 }
@@ -102,6 +108,13 @@ fn parse_name(field: [u8]) -> Str {
   }
 
   name
+}
+
+fn parse_phase(field: [u8]) -> Phase {
+  claim if succeeds { result == grammar.phase(field) }
+  claim if fails problem { grammar.phase(field) fails problem }
+
+  Phase.all.first_where(phase => phase.word.bytes == field) else fail LineProblem.bad_phase
 }
 
 fn parse_mass(field: [u8]) -> Mass {

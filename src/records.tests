@@ -4,6 +4,7 @@ test "each record is read in tenths and thousandths" {
   expect parse("tank - 007 -0") == :tank("-", 70, 0)
   expect parse("burn main 0.1") == :burn("main", 1)
   expect parse("taxi main 0.1") == :taxi("main", 1)
+  expect parse("limit zero-fuel 62.7") == :limit(:zero_fuel, 627)
 }
 
 test "blanks, a comment and one CR are ignored" {
@@ -32,10 +33,12 @@ test "the keyword is checked first, then the count of fields, then each field fr
 }
 
 test "a load sheet's records are checked in the same order" {
-  expect parse(each("taxi", "taxi !")) fails :missing_field
-  expect parse("taxi ! 1 1") fails :extra_field
+  expect parse(each("taxi", "taxi !", "limit", "limit x")) fails :missing_field
+  expect parse(each("taxi ! 1 1", "limit x 1 1")) fails :extra_field
   expect parse("taxi ! x") fails :bad_name
-  expect parse("taxi a -1") fails :bad_number
+  expect parse("limit {each("Ramp", "zero_fuel", "zero", "ramps", "1")} x") fails :bad_phase
+  expect parse(each("taxi a -1", "limit ramp -1")) fails :bad_number
+  expect parse("limit ramp 2000000.1") fails :range
 }
 
 test "a name has up to 32 ASCII letters, digits, underscores and hyphens" {

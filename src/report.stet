@@ -2,7 +2,7 @@
 import ./flight { Excursion, Findings, Position }
 import ./layout
 import ./sheet { Weighing }
-import ./units { State, arm_text, mass_text, rounded_cg }
+import ./units { State, arm_text, margin_text, mass_text, rounded_cg }
 
 // Returns the takeoff and landing lines, or a load sheet's line for each phase.
 pub fn opening(findings: Findings) -> Text {
@@ -31,11 +31,22 @@ pub fn add_excursion(edit text: Text, excursion: Excursion) {
   text.add("{state_text(excursion.start)}\n")
 }
 
-// Returns the verdict's line.
+// Returns the lines after the excursions.
 pub fn closing(findings: Findings) -> Text {
   claim result.bytes == layout.closing(findings)
 
-  "verdict {side_word(findings.is_inside())}\n"
+  var text = ""
+  for weighing in findings.phases { text.add(limit_line(weighing)) }
+  "{text}verdict {side_word(findings.is_inside())}\n"
+}
+
+// Returns no text for a phase without a limit.
+fn limit_line(weighing: Weighing) -> Text {
+  claim result.bytes == layout.limit_line(weighing)
+
+  limit = weighing.limit else return ""
+  margin = margin_text(limit - weighing.state.mass)
+  "limit {weighing.phase.word} {mass_text(limit)} {margin} {side_word(weighing.meets(limit))}\n"
 }
 
 fn position_text(position: Position) -> Text {

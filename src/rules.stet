@@ -7,7 +7,8 @@ import ./grammar { Entry }
 import ./plan { PlanProblem }
 import ./polygon { Vertex }
 import ./records { LineProblem }
-import ./sheet { Sheet }
+import ./sheet { Bounds, Phase, Sheet }
+import ./units { Mass }
 
 // The vertices in file order.
 pub spec fn points(entries: [Entry]) -> [Vertex] {
@@ -76,7 +77,13 @@ pub spec fn taxi_moment(entries: [Entry]) -> Int {
 }
 
 pub spec fn is_load_sheet(entries: [Entry]) -> Bool {
-  any entry in entries { entry is :taxi(_, _) }
+  any entry in entries { entry is :taxi(_, _) | :limit(_, _) }
+}
+
+pub spec fn limit_of(entries: [Entry], phase: Phase) -> Mass? {
+  last = entries.last() else return none
+  if last is :limit(limited, mass) and limited == phase { return mass }
+  limit_of(entries[..entries.size - 1], phase)
 }
 
 // The load or tank that has this name.
@@ -116,6 +123,7 @@ pub spec fn refusal(earlier: [Entry], entry: Entry) -> LineProblem? {
       drawn = burned_from(earlier, name) + taxied_from(earlier, name)
       if amount > mass - drawn { :overdrawn } else { none }
     }
+    :limit(phase, _) => if limit_of(earlier, phase) is none { none } else { :duplicate_limit }
   }
 }
 
@@ -146,4 +154,9 @@ pub spec fn describe_sheet(entries: [Entry], sheet: Sheet) -> Bool {
     and sheet.ramp.moment == ramp_moment(entries)
     and sheet.zero_fuel.mass == zero_fuel_mass(entries)
     and sheet.zero_fuel.moment == zero_fuel_moment(entries)
+    and describe_bounds(entries, sheet.bounds)
+}
+
+pub spec fn describe_bounds(entries: [Entry], bounds: [Bounds; 4]) -> Bool {
+  every phase: Phase { bounds[Int(phase)].limit == limit_of(entries, phase) }
 }

@@ -53,6 +53,20 @@ test mass_text {
   20_000_000 => "2000000.0"
 }
 
+pub fn margin_text(tenths: Int) -> Text {
+  require tenths > Int.min_value()
+  claim result.bytes == layout.margin(tenths)
+
+  if tenths < 0 { "-{mass_text(-tenths)}" } else { mass_text(tenths) }
+}
+
+test margin_text {
+  0           => "0.0"
+  1           => "0.1"
+  -1          => "-0.1"
+  -20_000_000 => "-2000000.0"
+}
+
 pub fn arm_text(thousandths: Int) -> Text {
   claim result.bytes == layout.arm(thousandths)
 
