@@ -116,7 +116,7 @@ pub spec fn Flight.has_findings(self, findings: Findings) -> Bool {
 
 // R12: the main envelope judges takeoff and landing, and no other phase.
 spec fn Flight.is_weighing(self, given: Sheet, phase: Phase, found: Weighing) -> Bool {
-  found.phase == phase and found.limit == given.bounds[Int(phase)].limit and match phase {
+  found.phase == phase and given.was_applied(found) and match phase {
     :ramp => found.state == given.ramp and found.is_in_main_envelope is none
     :takeoff => @is_state_at(0, found.state) and found.is_in_main_envelope == @is_inside_at(0)
     :landing => @is_state_at(@last_step, found.state)
@@ -131,10 +131,10 @@ pub spec fn Flight.stays_inside(self) -> Bool {
 
 pub spec fn Flight.keeps_bounds(self) -> Bool {
   given = @sheet else return true
-  given.allows(:ramp, given.ramp.mass)
-    and given.allows(:takeoff, @mass_at(0))
-    and given.allows(:landing, @mass_at(@last_step))
-    and given.allows(:zero_fuel, given.zero_fuel.mass)
+  given.allows(:ramp, given.ramp.mass, given.ramp.moment)
+    and given.allows(:takeoff, @mass_at(0), @moment_at(0))
+    and given.allows(:landing, @mass_at(@last_step), @moment_at(@last_step))
+    and given.allows(:zero_fuel, given.zero_fuel.mass, given.zero_fuel.moment)
 }
 
 spec fn steps_of(excursions: [Excursion]) -> [Run] { excursions.map(excursion => excursion.steps) }

@@ -14,6 +14,7 @@ pub spec type Entry =
   | burn(name: List<u8>, amount: Mass)
   | taxi(name: List<u8>, amount: Mass)
   | limit(Phase, Mass)
+  | corner(Phase, Vertex)
 
 // The line comes without its LF. Returns none if it has no fields.
 pub spec fn entry(line: [u8]) -> Entry? fails LineProblem {
@@ -33,6 +34,10 @@ pub spec fn entry(line: [u8]) -> Entry? fails LineProblem {
 
   if keyword == "tank" {
     return :tank(name(fields[1]), mass(fields[2]), arm(fields[3]))
+  }
+
+  if keyword == "corner" {
+    return :corner(phase(fields[1]), Vertex { arm: arm(fields[2]), mass: mass(fields[3]) })
   }
 
   if keyword == "taxi" { return :taxi(name(fields[1]), mass(fields[2])) }
@@ -62,7 +67,7 @@ pub spec fn is_blank(byte: u8) -> Bool { byte == ' ' or byte == '\t' }
 // How many fields a record has, with its keyword.
 spec fn record_size(keyword: [u8]) -> Int? {
   if keyword == "point" or keyword == "burn" or keyword == "taxi" or keyword == "limit" { return 3 }
-  if keyword == "load" or keyword == "tank" { return 4 }
+  if keyword == "load" or keyword == "tank" or keyword == "corner" { return 4 }
   none
 }
 

@@ -29,7 +29,9 @@ pub spec fn phase_name(phase: Phase) -> [u8] {
 // R14.
 spec fn phase_state(found: Weighing) -> [u8] {
   if found.fails_a_check() { return "outside" }
-  if found.limit is none and found.is_in_main_envelope is none { "unchecked" } else { "inside" }
+  is_unchecked =
+    found.limit is none and found.is_in_own_envelope is none and found.is_in_main_envelope is none
+  if is_unchecked { "unchecked" } else { "inside" }
 }
 
 pub spec fn excursion_lines(excursions: [Excursion]) -> [u8] {
@@ -47,7 +49,9 @@ pub spec fn excursion_line(excursion: Excursion) -> [u8] {
 }
 
 pub spec fn closing(findings: Findings) -> [u8] {
-  findings.phases.flat_map(found => limit_line(found)) + verdict_line(findings)
+  findings.phases.flat_map(found => limit_line(found))
+    + findings.phases.flat_map(found => envelope_line(found))
+    + verdict_line(findings)
 }
 
 pub spec fn limit_line(found: Weighing) -> [u8] {
@@ -59,6 +63,11 @@ pub spec fn limit_line(found: Weighing) -> [u8] {
     + " "
     + margin(limit - found.state.mass)
     + if found.state.mass > limit { " outside\n" } else { " inside\n" }
+}
+
+pub spec fn envelope_line(found: Weighing) -> [u8] {
+  is_inside = found.is_in_own_envelope else return []
+  "envelope " + phase_name(found.phase) + if is_inside { " inside\n" } else { " outside\n" }
 }
 
 // R10.

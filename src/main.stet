@@ -190,7 +190,7 @@ fn message(failure: Failure) -> Text {
     :usage => "error: usage"
     :unreadable => "error: unreadable"
     :bad_line(number, problem) => "error line {number}: {problem.word}"
-    :bad_plan(problem) => "error: {problem.word}"
+    :bad_plan(problem) => "error: {problem.words()}"
     :unwritable => "error: unwritable"
   }
 }

@@ -160,6 +160,46 @@ test "a tenth over any one limit is outside" with scenarios {
   })
 }
 
+test "each phase has its own envelope, whose corners may be mixed with others" with scenarios {
+  input = "point 2.4 850\npoint 2.7 850\npoint 2.7 1000\npoint 2.4 1000\n"
+    + "load plane 800 2.5\ntank fwd 100 1.5\ntank aft 100 3.5\nburn fwd 91\n"
+    + "corner zero-fuel 2.5 800\ncorner landing 2.4 500\ncorner zero-fuel 2.6 700\n"
+    + "corner landing 2.6 500\ncorner landing 2.6 1000\ncorner zero-fuel 2.4 700\n"
+    + "corner landing 2.4 1000\nlimit landing 950\nlimit ramp 999.9\n"
+  with_tool(() => {
+    expect run_command("", input: input) == printed(1, [
+      "ramp 1000.0 2.500 outside",
+      "takeoff 1000.0 2.500 inside",
+      "landing 909.0 2.600 outside",
+      "zero-fuel 800.0 2.500 inside",
+      "limit ramp 999.9 -0.1 outside",
+      "limit landing 950.0 41.0 inside",
+      "envelope landing outside",
+      "envelope zero-fuel inside",
+      "verdict outside",
+    ])
+  })
+}
+
+test "a phase's own limit and envelope don't excuse it from the main envelope" with scenarios {
+  input = "point 2 500\npoint 3 500\npoint 3 990\npoint 2 990\n"
+    + "load plane 980 2.5\ntank main 20 2.5\nburn main 15\n"
+    + "corner takeoff 2 500\ncorner takeoff 3 500\ncorner takeoff 3 1100\ncorner takeoff 2 1100\n"
+    + "limit takeoff 1100\n"
+  with_tool(() => {
+    expect run_command("", input: input) == printed(1, [
+      "ramp 1000.0 2.500 unchecked",
+      "takeoff 1000.0 2.500 outside",
+      "landing 985.0 2.500 inside",
+      "zero-fuel 980.0 2.500 unchecked",
+      "excursion 0.0 9.9 1000.0 2.500",
+      "limit takeoff 1100.0 100.0 inside",
+      "envelope takeoff inside",
+      "verdict outside",
+    ])
+  })
+}
+
 const bad_inputs: List<(Text, Text)> = [
   ("\u{feff}point 0 0\n", "error line 1: unknown-record"),
   ("load a 1\n", "error line 1: missing-field"),
@@ -178,6 +218,12 @@ const bad_inputs: List<(Text, Text)> = [
   ("", "error: missing-envelope"),
   ("point 0 0\npoint 1 1\n", "error: short-envelope"),
   ("point 0 0\npoint 2 2\npoint 2 0\npoint 0 2\nload a 1 1\n", "error: bad-envelope"),
+  ("{aircraft}corner zero-fuel 1 1\n", "error: short-envelope zero-fuel"),
+  (
+    "{envelope_lines}corner zero-fuel 1 1\n"
+      + "corner landing 0 0\ncorner landing 2 2\ncorner landing 2 0\ncorner landing 0 2\n",
+    "error: bad-envelope landing",
+  ),
   ("point 0 0\npoint 2 0\npoint 1 5\ntank t 3 1\nburn t 3\n", "error: no-mass"),
   ("{aircraft}load cargo 1999000.1 0\n", "error: too-heavy"),
 ]

@@ -9,12 +9,22 @@ import ./rules
 import ./sheet { Bounds, Phase, Sheet }
 import ./units { Arm, Mass, State, max_arm, max_mass }
 
-pub table PlanProblem | word: Str {
-  missing_envelope    | "missing-envelope"
-  short_envelope      | "short-envelope"
-  bad_envelope        | "bad-envelope"
-  no_mass             | "no-mass"
-  too_heavy           | "too-heavy"
+// An envelope's problem names its phase, or none for the main envelope.
+pub type PlanProblem =
+  | missing_envelope
+  | short_envelope(Phase?)
+  | bad_envelope(Phase?)
+  | no_mass
+  | too_heavy
+
+pub table PlanProblem.words(self) -> Text {
+  :missing_envelope            => "missing-envelope"
+  :short_envelope(none)        => "short-envelope"
+  :short_envelope(some(phase)) => "short-envelope {phase.word}"
+  :bad_envelope(none)          => "bad-envelope"
+  :bad_envelope(some(phase))   => "bad-envelope {phase.word}"
+  :no_mass                     => "no-mass"
+  :too_heavy                   => "too-heavy"
 }
 
 // A load or a tank. `mass` is at the ramp. `at_takeoff` is what the taxi lines so far have left of
@@ -65,6 +75,7 @@ pub type Plan {
   claim every name: Text { is_item_for(@items.get(name), name.bytes, @entries) }
 
   claim @vertices.size <= envelope.max_vertices
+  claim every asked in @bounds { asked.corners.size <= envelope.max_vertices }
   // All the fuel that's burned came out of a tank that still held it at takeoff.
   claim fuel.total(@burns) + mass_in(@items.values(), :landing)
     == mass_in(@items.values(), :takeoff)
@@ -110,6 +121,7 @@ pub fn Plan.add_line(edit self, line: [u8]) {
     :burn(name, amount) => @add_burn(name, amount)
     :taxi(name, amount) => @add_taxi(name, amount)
     :limit(phase, mass) => @add_limit(phase, mass)
+    :corner(phase, vertex) => @add_corner(phase, vertex)
   }
 }
 
@@ -158,6 +170,14 @@ fn Plan.add_limit(edit self, phase: Phase, mass: Mass) {
   @entries = proof_only(@entries + [:limit(phase, mass)])
 }
 
+fn Plan.add_corner(edit self, phase: Phase, vertex: Vertex) {
+  edit corners = @bounds[Int(phase)].corners
+  if corners.size == envelope.max_vertices { fail LineProblem.too_many_points }
+  corners.push(vertex)
+  @is_load_sheet = true
+  @entries = proof_only(@entries + [:corner(phase, vertex)])
+}
+
 pub fn Plan.finish(take self) -> Flight {
   claim if rules.final_refusal(old @entries) is some(problem) {
     fails problem
@@ -179,8 +199,11 @@ pub fn Plan.finish(take self) -> Flight {
   claim never panics
 
   if @vertices.is_empty() { fail PlanProblem.missing_envelope }
-  if @vertices.size < envelope.min_vertices { fail PlanProblem.short_envelope }
-  if not envelope.is_simple(@vertices) { fail PlanProblem.bad_envelope }
+  check_envelope(@vertices, none)
+  for phase in Phase.all {
+    corners = @bounds[Int(phase)].corners
+    if not corners.is_empty() { check_envelope(corners, phase) }
+  }
 
   items = @items.values()
   if is_weightless(items, :landing) { fail PlanProblem.no_mass }
@@ -191,8 +214,15 @@ pub fn Plan.finish(take self) -> Flight {
   takeoff = add_up(items, :takeoff)
   zero_fuel = add_up(items, :zero_fuel)
 
-  load_sheet = if @is_load_sheet { some(Sheet { ramp, zero_fuel, bounds: @bounds }) } else { none }
+  load_sheet = if @is_load_sheet { some(Sheet(ramp, zero_fuel, @bounds)) } else { none }
   Flight.new(@vertices, Takeoff { mass: takeoff.mass, moment: takeoff.moment }, @burns, load_sheet)
+}
+
+fn check_envelope(vertices: [Vertex], phase: Phase?) {
+  proved require vertices.size <= envelope.max_vertices
+
+  if vertices.size < envelope.min_vertices { fail PlanProblem.short_envelope(phase) }
+  if not envelope.is_simple(vertices) { fail PlanProblem.bad_envelope(phase) }
 }
 
 fn is_weightless(items: [Item], phase: Phase) -> Bool {

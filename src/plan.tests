@@ -32,12 +32,12 @@ test "an envelope has 3 to 100 vertices" {
   expect read("{hundred}point 0 1") fails :too_many_points
   expect read("{hundred}point 0 x") fails :bad_number
   expect read("load a 1 1") fails :missing_envelope
-  expect read(each("point 0 0", "point 0 0\npoint 0 0")) fails :short_envelope
+  expect read(each("point 0 0", "point 0 0\npoint 0 0")) fails :short_envelope(none)
 }
 
 test "the envelope is checked first, then the landing mass, then the takeoff mass" {
   heavy = "tank a 2000000 1\ntank b 0.1 1\nburn a 2000000\n"
-  expect read("{triangle}point 0 0\n{heavy}burn b 0.1") fails :bad_envelope
+  expect read("{triangle}point 0 0\n{heavy}burn b 0.1") fails :bad_envelope(none)
   expect read("{triangle}{heavy}burn b 0.1") fails :no_mass
   expect read("{triangle}{heavy}") fails :too_heavy
   expect read(each(triangle, "{triangle}load a 0 1")) fails :no_mass
@@ -77,4 +77,29 @@ test "each phase has at most one limit, even a zero one" {
   expect read("limit ramp 0\nlimit ramp {each("0", "1")}") fails :duplicate_limit
   expect read("limit ramp 0\nlimit ramp x") fails :bad_number
   expect read("{triangle}tank t 1 1\nlimit ramp 1") fails :no_mass
+}
+
+test "each envelope has its own 100 vertices" {
+  var full = "load a 1 1\n"
+  for i in 0..100 {
+    full.add("point {i} {i * i}\n")
+    for phase in Phase.all { full.add("corner {phase.word} {i} {i * i}\n") }
+  }
+
+  some(found) = read(full).sheet else panic("corners make a load sheet")
+  expect found.bounds.all(bounds => bounds.corners.size == 100)
+  expect read("{full}corner {each(Phase.all).word} 0 1") fails :too_many_points
+  expect read("{full}corner ramp 0 x") fails :bad_number
+}
+
+test "the phases' envelopes are judged in their order, after the main one and before the mass" {
+  short = "corner takeoff 0 0\ncorner takeoff 1 1\n"
+  expect read(triangle.replace("point", "corner ramp")) fails :missing_envelope
+  expect read("{short}point 0 0") fails :short_envelope(none)
+  expect read("{short}{triangle}point 0 0") fails :bad_envelope(none)
+  expect read("{triangle}{short}{"corner ramp 0 0\n".repeat(3)}") fails :bad_envelope(some(:ramp))
+  expect read("{triangle}{"corner landing 0 0\n".repeat(3)}{short}") fails :short_envelope(
+    some(:takeoff)
+  )
+  expect read("{triangle}{short}corner takeoff 1 0\ntank t 1 1") fails :no_mass
 }

@@ -11,6 +11,7 @@ pub type Record =
   | burn(name: Str, amount: Mass)
   | taxi(name: Str, amount: Mass)
   | limit(Phase, Mass)
+  | corner(Phase, Vertex)
 
 pub table LineProblem | word: Str {
   unknown_record      | "unknown-record"
@@ -40,6 +41,7 @@ pub spec fn Record.entry(self) -> Entry {
     :burn(name, amount) => :burn(name.bytes, amount)
     :taxi(name, amount) => :taxi(name.bytes, amount)
     :limit(phase, mass) => :limit(phase, mass)
+    :corner(phase, vertex) => :corner(phase, vertex)
   }
 }
 
@@ -61,9 +63,12 @@ pub fn parse(line: [u8]) -> Record? {
     ["burn", name, amount] => :burn(parse_name(name), parse_mass(amount))
     ["taxi", name, amount] => :taxi(parse_name(name), parse_mass(amount))
     ["limit", phase, mass] => :limit(parse_phase(phase), parse_mass(mass))
-    ["point" | "burn" | "taxi" | "limit", _, _, _, ..] | ["load" | "tank", _, _, _, _, ..] =>
-      fail LineProblem.extra_field
-    ["point" | "burn" | "taxi" | "limit" | "load" | "tank", ..] => fail LineProblem.missing_field
+    ["corner", phase, arm, mass] =>
+      :corner(parse_phase(phase), Vertex { arm: parse_arm(arm), mass: parse_mass(mass) })
+    ["point" | "burn" | "taxi" | "limit", _, _, _, ..]
+      | ["load" | "tank" | "corner", _, _, _, _, ..] => fail LineProblem.extra_field
+    ["point" | "burn" | "taxi" | "limit" | "load" | "tank" | "corner", ..] =>
+      fail LineProblem.missing_field
     else => fail LineProblem.unknown_record
   }
 }

@@ -5,6 +5,7 @@ test "each record is read in tenths and thousandths" {
   expect parse("burn main 0.1") == :burn("main", 1)
   expect parse("taxi main 0.1") == :taxi("main", 1)
   expect parse("limit zero-fuel 62.7") == :limit(:zero_fuel, 627)
+  expect parse("corner ramp -2.4 500") == :corner(:ramp, Vertex { arm: -2400, mass: 5000 })
 }
 
 test "blanks, a comment and one CR are ignored" {
@@ -33,12 +34,15 @@ test "the keyword is checked first, then the count of fields, then each field fr
 }
 
 test "a load sheet's records are checked in the same order" {
-  expect parse(each("taxi", "taxi !", "limit", "limit x")) fails :missing_field
-  expect parse(each("taxi ! 1 1", "limit x 1 1")) fails :extra_field
+  expect parse(
+    each("taxi", "taxi !", "limit", "limit x", "corner", "corner x 1")
+  ) fails :missing_field
+  expect parse(each("taxi ! 1 1", "limit x 1 1", "corner x 1 1 1")) fails :extra_field
   expect parse("taxi ! x") fails :bad_name
   expect parse("limit {each("Ramp", "zero_fuel", "zero", "ramps", "1")} x") fails :bad_phase
-  expect parse(each("taxi a -1", "limit ramp -1")) fails :bad_number
-  expect parse("limit ramp 2000000.1") fails :range
+  expect parse("corner main x x") fails :bad_phase
+  expect parse(each("taxi a -1", "limit ramp -1", "corner ramp x 2000001")) fails :bad_number
+  expect parse(each("limit ramp 2000000.1", "corner ramp 100001 x")) fails :range
 }
 
 test "a name has up to 32 ASCII letters, digits, underscores and hyphens" {

@@ -37,6 +37,7 @@ pub fn closing(findings: Findings) -> Text {
 
   var text = ""
   for weighing in findings.phases { text.add(limit_line(weighing)) }
+  for weighing in findings.phases { text.add(envelope_line(weighing)) }
   "{text}verdict {side_word(findings.is_inside())}\n"
 }
 
@@ -47,6 +48,14 @@ fn limit_line(weighing: Weighing) -> Text {
   limit = weighing.limit else return ""
   margin = margin_text(limit - weighing.state.mass)
   "limit {weighing.phase.word} {mass_text(limit)} {margin} {side_word(weighing.meets(limit))}\n"
+}
+
+// Returns no text for a phase without an envelope of its own.
+fn envelope_line(weighing: Weighing) -> Text {
+  claim result.bytes == layout.envelope_line(weighing)
+
+  is_inside = weighing.is_in_own_envelope else return ""
+  "envelope {weighing.phase.word} {side_word(is_inside)}\n"
 }
 
 fn position_text(position: Position) -> Text {

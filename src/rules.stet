@@ -15,6 +15,15 @@ pub spec fn points(entries: [Entry]) -> [Vertex] {
   entries.flat_map(entry => if entry is :point(vertex) { [vertex] } else { [] })
 }
 
+// One phase's corners in file order.
+pub spec fn corners(entries: [Entry], phase: Phase) -> [Vertex] {
+  entries.flat_map(entry => if entry is :corner(of, vertex) and of == phase {
+    [vertex]
+  } else {
+    []
+  })
+}
+
 // R2.
 pub spec fn ramp_mass(entries: [Entry]) -> Int { entries.sum(entry => mass_of(entry)) }
 pub spec fn ramp_moment(entries: [Entry]) -> Int { entries.sum(entry => moment_of(entry)) }
@@ -77,7 +86,7 @@ pub spec fn taxi_moment(entries: [Entry]) -> Int {
 }
 
 pub spec fn is_load_sheet(entries: [Entry]) -> Bool {
-  any entry in entries { entry is :taxi(_, _) | :limit(_, _) }
+  any entry in entries { entry is :taxi(_, _) | :limit(_, _) | :corner(_, _) }
 }
 
 pub spec fn limit_of(entries: [Entry], phase: Phase) -> Mass? {
@@ -124,6 +133,7 @@ pub spec fn refusal(earlier: [Entry], entry: Entry) -> LineProblem? {
       if amount > mass - drawn { :overdrawn } else { none }
     }
     :limit(phase, _) => if limit_of(earlier, phase) is none { none } else { :duplicate_limit }
+    :corner(phase, _) => if corners(earlier, phase).size >= 100 { :too_many_points } else { none }
   }
 }
 
@@ -131,12 +141,23 @@ pub spec fn refusal(earlier: [Entry], entry: Entry) -> LineProblem? {
 pub spec fn final_refusal(entries: [Entry]) -> PlanProblem? {
   vertices = points(entries)
   if vertices.size == 0 { return :missing_envelope }
-  if vertices.size < 3 { return :short_envelope }
-  if not envelope.meets_r8(vertices) { return :bad_envelope }
+  if vertices.size < 3 { return :short_envelope(none) }
+  if not envelope.meets_r8(vertices) { return :bad_envelope(none) }
+  if corners_refusal(entries, :ramp) is some(problem) { return problem }
+  if corners_refusal(entries, :takeoff) is some(problem) { return problem }
+  if corners_refusal(entries, :landing) is some(problem) { return problem }
+  if corners_refusal(entries, :zero_fuel) is some(problem) { return problem }
   if takeoff_mass(entries) - total_burn(entries) <= 0 { return :no_mass }
   if is_load_sheet(entries) and zero_fuel_mass(entries) == 0 { return :no_mass }
   if ramp_mass(entries) > 2_000_000_0 { return :too_heavy }
   none
+}
+
+pub spec fn corners_refusal(entries: [Entry], phase: Phase) -> PlanProblem? {
+  vertices = corners(entries, phase)
+  if vertices.size == 0 { return none }
+  if vertices.size < 3 { return :short_envelope(phase) }
+  if envelope.meets_r8(vertices) { none } else { :bad_envelope(phase) }
 }
 
 pub spec fn describe(entries: [Entry], flight: Flight) -> Bool {
@@ -158,5 +179,8 @@ pub spec fn describe_sheet(entries: [Entry], sheet: Sheet) -> Bool {
 }
 
 pub spec fn describe_bounds(entries: [Entry], bounds: [Bounds; 4]) -> Bool {
-  every phase: Phase { bounds[Int(phase)].limit == limit_of(entries, phase) }
+  every phase: Phase {
+    bounds[Int(phase)].limit == limit_of(entries, phase)
+      and bounds[Int(phase)].corners == corners(entries, phase)
+  }
 }
