@@ -2,7 +2,7 @@
 import random
 import sim
 import server/scenarios { CommandResult, run_command, start_command, write_file }
-import ./model { Case, Point }
+import ./model { Case, Demand, Point }
 
 fn with_tool(scene: fn()) { scenarios.run(main, autostart: false, scene) }
 
@@ -367,6 +367,90 @@ test "P6: output agrees with the model, with the vertices reversed or rotated to
   )
 }
 
+// Returns a rectangle that holds every state of any case.
+fn widest_corners() -> List<Point> {
+  [(-1, 0), (1, 0), (1, 1), (-1, 1)].map(((side, top)) => Point {
+    arm: side * 100_000_000,
+    mass: top * 20_000_000,
+  })
+}
+
+fn random_sheet(edit rng: random.Rng) -> Case {
+  var case = random_case(edit rng)
+  arm_scale = max(1, (case.corners.map(corner => corner.arm.abs()).max() else 0) / 6)
+  mass_scale = max(1, (case.corners.map(corner => corner.mass).max() else 0) / 40)
+
+  // Few random flights stay inside, and only those show what a phase does to the verdict.
+  if rng.below(2) == 0 { case.corners = widest_corners() }
+
+  var spare = case.tanks.map(tank => tank.mass)
+  for (tank, amount) in case.burns { spare[tank] -= amount }
+  for _ in 0..rng.below(4) {
+    tank = rng.below(spare.size)
+    amount = [0, spare[tank], rng.below(spare[tank] + 1)][rng.below(3)]
+    spare[tank] -= amount
+    case.taxis.push((tank, amount))
+  }
+
+  for phase, aboard in copy case.phases() {
+    if rng.below(3) == 0 {
+      case.demands[phase].limit = aboard.sum(item => item.mass) + rng.below(3) - 1
+    }
+
+    if rng.below(3) == 0 {
+      case.demands[phase].corners = random_corners(edit rng)
+        .map(corner => Point { arm: corner.arm * arm_scale, mass: corner.mass * mass_scale })
+    }
+  }
+
+  case
+}
+
+test "P6: a load sheet agrees with the model, with its corners reversed or rotated too" (seed: u32)
+    with scenarios {
+  var rng = random.new(seed)
+  cases = List.filled_by(5, _ => random_sheet(edit rng))
+  with_tool(
+    () => for case in cases {
+      stdout = case.output()
+      exit_code: u8 = if stdout.ends_with("verdict inside\n") { 0 } else { 1 }
+      var reversed = copy case, rotated = copy case
+      for edit asked in reversed.demands { asked.corners.reverse() }
+      for edit asked in rotated.demands {
+        turn = seed % max(1, asked.corners.size)
+        asked.corners = asked.corners[turn..] + asked.corners[..turn]
+      }
+
+      for variant in [case, reversed, rotated] {
+        expect run_command("", input: variant.input()) == CommandResult { exit_code, stdout }
+      }
+    }
+  )
+}
+
+fn excursion_lines(ran: CommandResult) -> Text {
+  ran.stdout.lines().filter(line => line.starts_with("excursion")).join("\n")
+}
+
+test "adding a limit or an envelope never clears a plan or changes an excursion" (seed: u32)
+    with scenarios {
+  var rng = random.new(seed)
+  full = random_sheet(edit rng)
+  with_tool(() => {
+    var case = Case { ..full, demands: List.filled(4, Demand {}) }
+    var earlier = run_command("", input: case.input())
+    for phase, asked in full.demands {
+      for demand in [Demand { limit: asked.limit }, asked] {
+        case.demands[phase] = demand
+        later = run_command("", input: case.input())
+        expect earlier.exit_code <= later.exit_code <= 1
+        expect excursion_lines(later) == excursion_lines(earlier)
+        earlier = later
+      }
+    }
+  })
+}
+
 // Returns a plan with remarks between its lines, so that it takes from one read to several.
 fn random_plan(edit rng: random.Rng) -> Text {
   remarks = "# remark\n".repeat([0, 20, 100][rng.below(3)])
@@ -421,14 +505,22 @@ test "P7: any bytes get a report or one error line" (input: List<u8>) with scena
   with_tool(() => expect_report_or_refusal(input))
 }
 
+fn expect_damage_is_handled(valid: Str, position: u16, byte: u8) {
+  at = position % valid.size
+  expect_report_or_refusal(valid.bytes[..at])
+  for replacement in [byte, '9', '-', '.', ' ', '\n'] {
+    expect_report_or_refusal(concat([valid.bytes[..at], [replacement], valid.bytes[at + 1..]]))
+  }
+}
+
 test "P7: so does a valid input with one byte changed, or cut short" (position: u16, byte: u8)
     with scenarios {
   valid = "{aircraft}load tail 0.5 -1.125\r\nburn fwd 10\nburn aft 9.9\n"
-  at = position % valid.size
-  with_tool(() => {
-    expect_report_or_refusal(valid.bytes[..at])
-    for replacement in [byte, '9', '-', '.', ' ', '\n'] {
-      expect_report_or_refusal(concat([valid.bytes[..at], [replacement], valid.bytes[at + 1..]]))
-    }
-  })
+  with_tool(() => expect_damage_is_handled(valid, position, byte))
+}
+
+test "P7: and so does a load sheet" (position: u16, byte: u8) with scenarios {
+  valid = "{aircraft}taxi fwd 0.5\nburn fwd 10\nlimit zero-fuel 800\n"
+    + "corner ramp 2 0\ncorner ramp 3 0\ncorner ramp 2.5 1000\n"
+  with_tool(() => expect_damage_is_handled(valid, position, byte))
 }

@@ -15,12 +15,19 @@ fn Fraction.exceeds(self, other: Fraction) -> Bool { @top * other.bottom > other
 // Masses are in tenths, and arms in thousandths.
 pub data Point { arm: Int, mass: Int }
 
-// `burns` has a tank's position in `tanks`, and an amount.
+const phase_names: List<Text> = ["ramp", "takeoff", "landing", "zero-fuel"]
+
+pub data Demand { limit: Int? = none, corners: List<Point> = [] }
+
+// `burns` and `taxis` have a tank's position in `tanks`, and an amount. `demands` has one item for
+// each phase.
 pub data Case {
   corners: List<Point>,
   loads: List<Point>,
   tanks: List<Point>,
   burns: List<(Int, Int)>,
+  taxis: List<(Int, Int)> = [],
+  demands: List<Demand> = List.filled(4, Demand {}),
 }
 
 fn is_inside(corners: [Point], cg: Fraction, mass: Int) -> Bool {
@@ -60,9 +67,53 @@ fn word(is_in: Bool) -> Str {
   if is_in { "inside" } else { "outside" }
 }
 
+fn Case.is_load_sheet(self) -> Bool {
+  not @taxis.is_empty() or @demands.any(asked => asked.limit is not none or asked.corners.size > 0)
+}
+
+// What's aboard at the ramp, at takeoff, at landing and with no fuel.
+pub fn Case.phases(self) -> List<List<Point>> {
+  var taxied = copy @tanks
+  for (tank, amount) in @taxis { taxied[tank].mass -= amount }
+
+  var landed = copy taxied
+  for (tank, amount) in @burns { landed[tank].mass -= amount }
+  [@loads + @tanks, @loads + taxied, @loads + landed, @loads]
+}
+
+// A load sheet's lines that come before the excursions, and those that come after.
+fn Case.sheet_lines(self) -> (Text, Text) {
+  var phase_lines = "", limit_lines = "", envelope_lines = ""
+  for i, aboard in @phases() {
+    name = phase_names[i]
+    main = weigh(@corners, aboard)
+    var answers = List<Bool>()
+    if name == "takeoff" or name == "landing" { answers.push(main.is_inside) }
+
+    if @demands[i].limit is some(limit) {
+      margin = limit - aboard.sum(item => item.mass)
+      answers.push(margin >= 0)
+      limit_lines.add("limit {name} {decimal(limit, 1)} {decimal(margin, 1)} {word(margin >= 0)}\n")
+    }
+
+    if @demands[i].corners.size > 0 {
+      own = weigh(@demands[i].corners, aboard)
+      answers.push(own.is_inside)
+      envelope_lines.add("envelope {name} {word(own.is_inside)}\n")
+    }
+
+    state = if answers.is_empty() { "unchecked" } else { word(answers.all(answer => answer)) }
+    phase_lines.add("{name} {main.text} {state}\n")
+  }
+
+  (phase_lines, limit_lines + envelope_lines)
+}
+
 // Takes each tenth out of its tank, and weighs the whole aircraft again.
 pub fn Case.output(self) -> Text {
   var tanks = copy @tanks
+  for (tank, amount) in @taxis { tanks[tank].mass -= amount }
+
   var steps: List<Step> = [weigh(@corners, @loads + tanks)]
   for (tank, amount) in @burns {
     for _ in 0..amount {
@@ -72,8 +123,11 @@ pub fn Case.output(self) -> Text {
   }
 
   last = steps.size - 1
-  var output = "takeoff {steps[0].text} {word(steps[0].is_inside)}\n"
+  var output = "takeoff {steps[0].text} {word(steps[0].is_inside)}\n", checks = ""
   output.add("landing {steps[last].text} {word(steps[last].is_inside)}\n")
+  if @is_load_sheet() { (output, checks) = @sheet_lines() }
+
+  is_cleared = steps.all(step => step.is_inside) and not output.contains("outside")
   for from, step in steps {
     if step.is_inside or (from > 0 and not steps[from - 1].is_inside) { continue }
 
@@ -82,7 +136,7 @@ pub fn Case.output(self) -> Text {
     output.add("excursion {decimal(from, 1)} {decimal(to, 1)} {step.text}\n")
   }
 
-  "{output}verdict {word(steps.all(step => step.is_inside))}\n"
+  "{output}{checks}verdict {word(is_cleared)}\n"
 }
 
 pub fn Case.input(self) -> Text {
@@ -95,7 +149,21 @@ pub fn Case.input(self) -> Text {
     input.add("point {decimal(corner.arm, 3)} {decimal(corner.mass, 1)}\n")
   }
 
-  for (tank, amount) in @burns { input.add("burn t{tank} {decimal(amount, 1)}\n") }
+  // The taxi lines are mixed with the burns, and each phase's corners with the others'.
+  for i in 0..@burns.size + @taxis.size {
+    if @burns.get(i) is some((tank, amount)) { input.add("burn t{tank} {decimal(amount, 1)}\n") }
+    if @taxis.get(i) is some((tank, amount)) { input.add("taxi t{tank} {decimal(amount, 1)}\n") }
+  }
+
+  for i in 0..100 {
+    for phase, asked in reverse @demands {
+      name = phase_names[phase]
+      if i == 1 and asked.limit is some(limit) { input.add("limit {name} {decimal(limit, 1)}\n") }
+      corner = asked.corners.get(i) else continue
+      input.add("corner {name} {decimal(corner.arm, 3)} {decimal(corner.mass, 1)}\n")
+    }
+  }
+
   for i, load in @loads {
     input.add("load l{i} {decimal(load.mass, 1)} {decimal(load.arm, 3)}\n")
   }
