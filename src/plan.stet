@@ -27,12 +27,15 @@ pub table PlanProblem.words(self) -> Text {
   :too_heavy                   => "too-heavy"
 }
 
+// This takes half the room of a Mass, which matters since a plan may have millions of items.
+type PackedMass = u32 where it <= max_mass
+
 // A load or a tank. `mass` is at the ramp. `at_takeoff` is what the taxi lines so far have left of
 // it, and `remaining` is what they and the burns have left.
-data Item { mass: Mass, arm: Arm, is_tank: Bool, at_takeoff: Mass, remaining: Mass }
+data Item { mass: Mass, arm: Arm, is_tank: Bool, at_takeoff: PackedMass, remaining: Mass }
 
 fn Item.new(mass: Mass, arm: Arm, is_tank: Bool) -> Item {
-  Item { mass, arm, is_tank, at_takeoff: mass, remaining: mass }
+  Item { mass, arm, is_tank, at_takeoff: PackedMass(mass), remaining: mass }
 }
 
 fn Item.mass_in(self, phase: Phase) -> Mass {
@@ -157,7 +160,7 @@ fn Plan.add_taxi(edit self, name: Str, amount: Mass) {
 
   edit tank = @items.get(name) else fail LineProblem.unknown_tank
   tank.draw(amount)
-  tank.at_takeoff -= amount
+  tank.at_takeoff -= PackedMass(amount)
   @is_load_sheet = true
   @entries = proof_only(@entries + [:taxi(name.bytes, amount)])
 }
