@@ -1,0 +1,115 @@
+// What must never happen to someone who relies on a load sheet (NOTES.md, rules 7 to 9), in terms
+// of the records that they wrote. None of this runs.
+import ./flight { Findings, Flight }
+import ./fuel
+import ./grammar { Entry }
+import ./polygon
+import ./rules
+import ./runs { Run }
+import ./sheet { Phase }
+
+part proofs/harms
+
+// No `limit` line is exceeded, and no phase is outside the outline that its `corner` lines draw.
+pub spec fn breaks_no_bound(entries: [Entry]) -> Bool {
+  every entry in entries {
+    match entry {
+      :limit(phase, limit) => mass_in(entries, phase) <= limit
+      :corner(phase, _) => polygon.is_inside(
+        rules.corners(entries, phase),
+        mass_in(entries, phase),
+        moment_in(entries, phase),
+      )
+      else => true
+    }
+  }
+}
+
+spec fn mass_in(entries: [Entry], phase: Phase) -> Int {
+  match phase {
+    :ramp => rules.ramp_mass(entries)
+    :takeoff => rules.takeoff_mass(entries)
+    :landing => rules.takeoff_mass(entries) - rules.total_burn(entries)
+    :zero_fuel => rules.zero_fuel_mass(entries)
+  }
+}
+
+spec fn moment_in(entries: [Entry], phase: Phase) -> Int {
+  match phase {
+    :ramp => rules.ramp_moment(entries)
+    :takeoff => rules.takeoff_moment(entries)
+    :landing => rules.takeoff_moment(entries)
+      - fuel.burned_moment(rules.burns(entries), rules.total_burn(entries))
+    :zero_fuel => rules.zero_fuel_moment(entries)
+  }
+}
+
+// Rule 7. `main` claims that exit 0 comes only with such a flight, and that it keeps its bounds.
+pub proof fn no_bound_is_forgotten(lines: [[u8]], entries: [Entry], flight: Flight) {
+  require rules.after_lines(lines) == entries and rules.describe(entries, flight)
+  claim if flight.keeps_bounds() { breaks_no_bound(entries) }
+
+  every_limit_is_kept(lines)
+  if flight.keeps_bounds() and flight.sheet is some(given) {
+    prove every phase: Phase {
+      given.allows(phase, mass_in(entries, phase), moment_in(entries, phase))
+    } by {
+      phase_is_allowed(entries, flight, phase)
+    }
+  }
+
+  prove every entry in entries {
+    if entry is :corner(phase, _) { rules.corners(entries, phase).size > 0 }
+  }
+}
+
+// Rule 9: what's taxied and burned from a tank never adds up to more than it held at the ramp.
+pub proof fn no_fuel_is_used_twice(lines: [[u8]], tank: [u8]) {
+  claim if rules.after_lines(lines) returns entries {
+    held = if rules.named(entries, tank) is some(:tank(_, mass, _)) { mass } else { 0 }
+    rules.taxied_from(entries, tank) + rules.burned_from(entries, tank) <= held
+  }
+
+  if lines.size > 0 { no_fuel_is_used_twice(lines[..lines.size - 1], tank) }
+}
+
+// A phase's limit, or all of its corners.
+pub spec type Bound = limit(Phase) | envelope(Phase)
+
+spec fn without(entries: [Entry], bound: Bound) -> [Entry] {
+  entries.filter(entry => not is_part_of(entry, bound))
+}
+
+spec fn is_part_of(entry: Entry, bound: Bound) -> Bool {
+  match entry {
+    :limit(phase, _) => bound == :limit(phase)
+    :corner(phase, _) => bound == :envelope(phase)
+    else => false
+  }
+}
+
+// Rule 8. `bounded` is the flight of these records, and `plain` is theirs without one bound,
+// wherever its lines stand.
+pub proof fn a_bound_only_tightens(
+  entries: [Entry],
+  bound: Bound,
+  bounded: Flight,
+  bounded_findings: Findings,
+  plain: Flight,
+  plain_findings: Findings,
+) {
+  require rules.describe(entries, bounded) and bounded.has_findings(bounded_findings)
+  require rules.describe(without(entries, bound), plain) and plain.has_findings(plain_findings)
+  claim if bounded.stays_inside() and bounded.keeps_bounds() {
+    plain.stays_inside() and plain.keeps_bounds()
+  }
+
+  claim bounded_findings.excursions == plain_findings.excursions
+
+  only_the_bound_changes(entries, bound)
+  runs_are_unique(
+    bounded_findings.excursions.map(excursion => excursion.steps),
+    plain_findings.excursions.map(excursion => excursion.steps),
+    plain.last_step + 1,
+  )
+}
