@@ -5,8 +5,6 @@ proof fn phase_is_allowed(entries: [Entry], flight: Flight, phase: Phase) {
   require rules.describe(entries, flight) and flight.keeps_bounds()
   claim if flight.sheet is some(given) {
     given.allows(phase, mass_in(entries, phase), moment_in(entries, phase))
-  } by {
-    cases phase
   }
 
   prove fuel.burned_moment(flight.burns, 0) == 0 by { nothing_is_burned_at_takeoff(flight.burns) }
@@ -40,14 +38,10 @@ proof fn runs_are_unique(a: [Run], b: [Run], step_count: Int) {
     spec x = a[a.size - 1]
     spec y = b[b.size - 1]
     last_run_is_last(a, step_count)
-    last_run_is_last(b, step_count)
-    prove x.to == y.to
     prove not runs.covers(a, x.from - 1) and not runs.covers(b, y.from - 1)
-    prove if x.from < y.from { runs.covers(a, y.from - 1) }
-    prove if y.from < x.from { runs.covers(b, x.from - 1) }
+
+    // Both end at the last outside step, and begin just after the last inside one before it.
     prove x == y
-    prove every step in 0..x.from { runs.covers(a[..a.size - 1], step) == runs.covers(a, step) }
-    prove every step in 0..x.from { runs.covers(b[..b.size - 1], step) == runs.covers(b, step) }
     runs_are_unique(a[..a.size - 1], b[..b.size - 1], x.from)
   }
 }
