@@ -62,3 +62,38 @@ check 1
 } > in
 printf 'takeoff 50001.0 0.000 inside\nlanding 50001.0 0.000 inside\nverdict inside\n' > expected
 check 0
+
+# The largest load sheet: the greatest ramp mass at the greatest arm, a million taxi lines after a
+# burn of all the other fuel, and five envelopes of 100 vertices. Each envelope's right side is at
+# the aircraft's arm, except that zero-fuel's is a thousandth short of it.
+awk 'function outline(record, right) {
+  for (i = 0; i <= 97; i++) print record, right, 2000000 - 20000 * i
+  print record, right, 0
+  print record, -100000, 2000000
+}
+BEGIN {
+  outline("point", 100000)
+  outline("corner ramp", 100000)
+  outline("corner takeoff", 100000)
+  outline("corner landing", 100000)
+  outline("corner zero-fuel", "99999.999")
+  print "limit ramp 2000000\nlimit takeoff 0\nlimit landing 2000000\nlimit zero-fuel 0.1"
+  print "load a 0.1 100000\ntank t 1999999.9 100000\nburn t 1899999.9"
+  for (i = 0; i < 1000000; i++) print "taxi t 0.1"
+}' > in
+cat > expected <<'END'
+ramp 2000000.0 100000.000 inside
+takeoff 1900000.0 100000.000 outside
+landing 0.1 100000.000 inside
+zero-fuel 0.1 100000.000 outside
+limit ramp 2000000.0 0.0 inside
+limit takeoff 0.0 -1900000.0 outside
+limit landing 2000000.0 1999999.9 inside
+limit zero-fuel 0.1 0.0 inside
+envelope ramp inside
+envelope takeoff inside
+envelope landing inside
+envelope zero-fuel outside
+verdict outside
+END
+check 1
