@@ -1,4 +1,4 @@
-// Checks every step of a flight against its envelope (R6, R9, R10).
+// Checks every step of a flight against its main envelope, and gives the verdict (R6, R9, R10).
 import ./envelope { meets_r8 }
 import ./fuel { Burn, Takeoff, Tracker }
 import ./polygon { Vertex }
@@ -96,7 +96,7 @@ fn Flight.excursions(self, outside: [Run]) -> List<Excursion> {
 }
 
 // Takeoff and landing are right. The excursions are exactly the longest runs of outside steps, in
-// order, and each has the state at its first step.
+// order, and each has the state at its first step. A load sheet has all four phases, in order.
 pub spec fn Flight.has_findings(self, findings: Findings) -> Bool {
   outside = steps_of(findings.excursions)
   @is_position_at(0, findings.takeoff)

@@ -1,7 +1,8 @@
 // wbcheck [FILE]
 //
 // Follows an aircraft's mass and CG from takeoff to landing, and reports each stretch outside its
-// envelope. This is the only module that reads or writes anything.
+// envelope, and each phase of a load sheet that breaks its limit or its own envelope. This is the
+// only module that reads or writes anything.
 must only panic explicitly
 
 import io
