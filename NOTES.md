@@ -1,9 +1,11 @@
 # Notes
 
 ## Open questions
-- Is a refusal right when a limit or a phase's envelope is added to a plan whose loads total zero?
-  The plan had a report, and now it's `no-mass`, as the spec says. So its excursions aren't printed,
-  though it's never told `inside`. Rule 8 is read as being about plans that get a report.
+- Is `overdrawn` right for a change that gives a tank less than earlier taxi and burn lines took?
+  The ticket allows any new mass and keeps those lines' amounts, but together that would clear a
+  flight on fuel that isn't aboard, against rule 4. So the change's own line is refused. Lines are
+  judged as they come, so it's refused even if a later change would put the fuel back. A crew whose
+  fuel slip is below the planned burn has to rewrite the burn lines.
 
 ## Rules that must always hold
 1. I'm never told "inside" if the aircraft leaves the main envelope at any step, even by less than
@@ -18,9 +20,12 @@
    running it out of memory.
 7. I'm never told "inside" while any phase breaks its limit or its own envelope, by however little.
 8. Adding a limit or a phase's envelope never turns an "outside" verdict into "inside", and never
-   changes an excursion.
+   changes an excursion. This is about plans that get a report: if the loads total zero, adding one
+   gives `no-mass`.
 9. Taxi fuel counts exactly once: it's aboard at the ramp, gone at takeoff, and can't be burned
    again.
+10. Every figure and state in the report comes from each load's and tank's latest mass.
+11. A plan without `change` lines gets exactly the answer that it got before there were changes.
 
 ## Other rules
 - There's no `--help` or `--`. Like any other argument that starts with `-`, they give `usage`.
