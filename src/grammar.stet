@@ -15,6 +15,7 @@ pub spec type Entry =
   | taxi(name: List<u8>, amount: Mass)
   | limit(Phase, Mass)
   | corner(Phase, Vertex)
+  | change(name: List<u8>, mass: Mass)
 
 // The line comes without its LF. Returns none if it has no fields.
 pub spec fn entry(line: [u8]) -> Entry? fails LineProblem {
@@ -42,6 +43,7 @@ pub spec fn entry(line: [u8]) -> Entry? fails LineProblem {
 
   if keyword == "taxi" { return :taxi(name(fields[1]), mass(fields[2])) }
   if keyword == "limit" { return :limit(phase(fields[1]), mass(fields[2])) }
+  if keyword == "change" { return :change(name(fields[1]), mass(fields[2])) }
 
   :burn(name(fields[1]), mass(fields[2]))
 }
@@ -67,6 +69,7 @@ pub spec fn is_blank(byte: u8) -> Bool { byte == ' ' or byte == '\t' }
 // How many fields a record has, with its keyword.
 spec fn record_size(keyword: [u8]) -> Int? {
   if keyword == "point" or keyword == "burn" or keyword == "taxi" or keyword == "limit" { return 3 }
+  if keyword == "change" { return 3 }
   if keyword == "load" or keyword == "tank" or keyword == "corner" { return 4 }
   none
 }

@@ -200,6 +200,65 @@ test "a phase's own limit and envelope don't excuse it from the main envelope" w
   })
 }
 
+test "a change under the plan moves every figure, and prints no line of its own" with scenarios {
+  input = "{envelope_lines}load plane 800 2.5\nload bags 20 4.5\ntank main 100 2.5\n"
+    + "burn main 100\nchange bags 45\n"
+  with_tool(() => {
+    expect run_command("", input: input) == printed(1, [
+      "takeoff 945.0 2.595 inside",
+      "landing 845.0 2.607 outside",
+      "excursion 45.1 100.0 899.9 2.600",
+      "verdict outside",
+    ])
+  })
+}
+
+test "a name's last change counts, even to zero" with scenarios {
+  input = "{envelope_lines}load plane 800 2.5\nload pax 80 3.9\nchange pax 95.5\n"
+    + "load bags 20 4.5\nchange bags 0\nchange pax 40\n"
+  with_tool(() => {
+    expect run_command("", input: input)
+      == printed(0, ["takeoff 840.0 2.567 inside", "landing 840.0 2.567 inside", "verdict inside"])
+  })
+}
+
+test "a later burn may use the fuel that a change adds" with scenarios {
+  input = "{envelope_lines}load plane 800 2.5\ntank main 100 2\n"
+    + "burn main 60\nchange main 150\nburn main 70\n"
+  with_tool(() => {
+    expect run_command("", input: input)
+      == printed(0, ["takeoff 950.0 2.421 inside", "landing 820.0 2.488 inside", "verdict inside"])
+  })
+}
+
+test "changes bring a load sheet within its limits" with scenarios {
+  input = "{envelope_lines}load plane 800 2.5\nload pax 80 2.5\ntank main 140 2\n"
+    + "taxi main 5\nburn main 70\nlimit ramp 1005\nlimit zero-fuel 870\n"
+    + "change main 125\nchange pax 70\n"
+  with_tool(() => {
+    expect run_command("", input: input) == printed(0, [
+      "ramp 995.0 2.437 inside",
+      "takeoff 990.0 2.439 inside",
+      "landing 920.0 2.473 inside",
+      "zero-fuel 870.0 2.500 inside",
+      "limit ramp 1005.0 10.0 inside",
+      "limit zero-fuel 870.0 0.0 inside",
+      "verdict inside",
+    ])
+  })
+}
+
+test "a plan that was too heavy as it was issued gets a report once it's changed" with scenarios {
+  input = "{envelope_lines}load plane 800 2.5\nload cargo 2000000 2.5\nchange cargo 200\n"
+  with_tool(() => {
+    expect run_command("", input: input) == printed(0, [
+      "takeoff 1000.0 2.500 inside",
+      "landing 1000.0 2.500 inside",
+      "verdict inside",
+    ])
+  })
+}
+
 const bad_inputs: List<(Text, Text)> = [
   ("\u{feff}point 0 0\n", "error line 1: unknown-record"),
   ("load a 1\n", "error line 1: missing-field"),
@@ -215,6 +274,12 @@ const bad_inputs: List<(Text, Text)> = [
   ("load a 1 1\nburn a 1\n", "error line 2: unknown-tank"),
   ("tank t 10 1\nburn t 6\nburn t 4.1\n", "error line 3: overdrawn"),
   ("tank t 10 1\nburn t 6\ntaxi t 4\ntaxi t 0.1\n", "error line 4: overdrawn"),
+  (
+    "{envelope_lines}load plane 800 2.5\nchange bags 10\nload bags 20 4.5\n",
+    "error line 6: unknown-name",
+  ),
+  ("{envelope_lines}load plane 800 2.5\nchange nobody -5\n", "error line 6: bad-number"),
+  ("{aircraft}burn fwd 80\nchange fwd 79.9\nchange fwd 100\n", "error line 9: overdrawn"),
   ("", "error: missing-envelope"),
   ("point 0 0\npoint 1 1\n", "error: short-envelope"),
   ("point 0 0\npoint 2 2\npoint 2 0\npoint 0 2\nload a 1 1\n", "error: bad-envelope"),
@@ -225,6 +290,10 @@ const bad_inputs: List<(Text, Text)> = [
     "error: bad-envelope landing",
   ),
   ("point 0 0\npoint 2 0\npoint 1 5\ntank t 3 1\nburn t 3\n", "error: no-mass"),
+  (
+    "{envelope_lines}load plane 800 2.5\ntank main 100 2.5\nlimit ramp 1000\nchange plane 0\n",
+    "error: no-mass",
+  ),
   ("{aircraft}load cargo 1999000.1 0\n", "error: too-heavy"),
 ]
 

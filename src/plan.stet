@@ -55,13 +55,26 @@ fn Item.draw(edit self, amount: Mass) {
   @remaining = draw.remaining
 }
 
+// What's been taxied and burned stays drawn, so the new mass has to cover it.
+fn Item.change_mass(edit self, mass: Mass) {
+  proved require @remaining <= @at_takeoff <= @mass
+
+  taxied = @mass - @at_takeoff
+  draw = fuel.draw(mass, @mass - @remaining)
+  if not draw.is_allowed { fail LineProblem.overdrawn }
+  @mass = mass
+  @at_takeoff = PackedMass(mass - taxied)
+  @remaining = draw.remaining
+}
+
 pub type Plan {
   vertices: List<Vertex> = [],
   items: Map<Text, Item> = Map(),
   burns: List<Burn> = [],
   bounds: [Bounds; 4] = [Bounds {}; 4],
   is_load_sheet: Bool = false,
-  pub readonly entries: ProofOnly<List<Entry>> = proof_only([]),  // Every record accepted so far.
+  // Every record accepted so far, with each change written into its load or tank.
+  pub readonly entries: ProofOnly<List<Entry>> = proof_only([]),
 }
   // The plan holds just what those records say.
   claim @vertices == rules.points(@entries)
@@ -125,6 +138,7 @@ pub fn Plan.add_line(edit self, line: [u8]) {
     :taxi(name, amount) => @add_taxi(name, amount)
     :limit(phase, mass) => @add_limit(phase, mass)
     :corner(phase, vertex) => @add_corner(phase, vertex)
+    :change(name, mass) => @change_mass(name, mass)
   }
 }
 
@@ -179,6 +193,12 @@ fn Plan.add_corner(edit self, phase: Phase, vertex: Vertex) {
   corners.push(vertex)
   @is_load_sheet = true
   @entries = proof_only(@entries + [:corner(phase, vertex)])
+}
+
+fn Plan.change_mass(edit self, name: Str, mass: Mass) {
+  edit item = @items.get(name) else fail LineProblem.unknown_name
+  item.change_mass(mass)
+  @entries = proof_only(rules.with_mass(@entries, name.bytes, mass))
 }
 
 pub fn Plan.finish(take self) -> Flight {

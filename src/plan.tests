@@ -103,3 +103,46 @@ test "the phases' envelopes are judged in their order, after the main one and be
   )
   expect read("{triangle}{short}corner takeoff 1 0\ntank t 1 1") fails :no_mass
 }
+
+test "a change needs an earlier load or tank" {
+  expect read(each("change a 0\nload a 1 1", "tank A 1 1\nchange a 1")) fails :unknown_name
+}
+
+test "a changed load is still a load, and its name is still taken" {
+  expect read("load a 1 1\nchange a 2\n{each("burn", "taxi")} a 0") fails :unknown_tank
+  expect read("load a 1 1\nchange a 0\nload a 1 1") fails :duplicate_name
+}
+
+test "a tank's change is its fuel at the ramp, and what was drawn stays drawn" {
+  plan = "{triangle}load a 3 2\ntank t 10 -1\ntaxi t 1\nburn t 2\nchange t 5\n"
+  found = read(plan)
+  expect found.sheet?.ramp == State { mass: 80, moment: 10_000 }
+  expect found.takeoff == Takeoff { mass: 70, moment: 20_000 }
+  expect found.sheet?.zero_fuel == State { mass: 30, moment: 60_000 }
+  expect found.burns == [Burn { amount: 20, arm: -1000 }]
+  expect read("{plan}burn t 2").last_step == 40
+  expect read("{plan}{each("burn", "taxi")} t 2.1") fails :overdrawn
+}
+
+test "a change may leave a tank just what's been drawn from it, and no less" {
+  plan =
+    "{triangle}load a 1 1\ntank t 10 1\n{each("taxi", "burn")} t 2\n{each("taxi", "burn")} t 4\n"
+  found = read("{plan}change t 6")
+  expect found.takeoff.mass - found.last_step == 10
+  expect read("{plan}change t {each("5.9", "0")}") fails :overdrawn
+}
+
+test "a change doesn't undo an earlier line's error" {
+  expect read("tank t 10 1\nburn t 11\nchange t 20") fails :overdrawn
+  expect read("tank t 10 1\nburn t 8\nchange t 5\nchange t 20") fails :overdrawn
+}
+
+test "no-mass and too-heavy are judged after all changes" {
+  expect read("{triangle}load a 0 1\nchange a 1").takeoff.mass == 10
+  expect read("{triangle}load a 1 1\nchange a 0") fails :no_mass
+  expect read("{triangle}tank t 2 1\nburn t 1\nchange t 1") fails :no_mass
+
+  heavy = "{triangle}load a 0.1 1\ntank t 1 1\nchange t 2000000\n"
+  expect read(heavy) fails :too_heavy
+  expect read("{heavy}change a 0").takeoff.mass == max_mass
+}

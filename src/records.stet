@@ -12,6 +12,7 @@ pub type Record =
   | taxi(name: Str, amount: Mass)
   | limit(Phase, Mass)
   | corner(Phase, Vertex)
+  | change(name: Str, mass: Mass)
 
 pub table LineProblem | word: Str {
   unknown_record      | "unknown-record"
@@ -25,6 +26,7 @@ pub table LineProblem | word: Str {
   duplicate_name      | "duplicate-name"
   duplicate_limit     | "duplicate-limit"
   unknown_tank        | "unknown-tank"
+  unknown_name        | "unknown-name"
   overdrawn           | "overdrawn"
 }
 
@@ -42,6 +44,7 @@ pub spec fn Record.entry(self) -> Entry {
     :taxi(name, amount) => :taxi(name.bytes, amount)
     :limit(phase, mass) => :limit(phase, mass)
     :corner(phase, vertex) => :corner(phase, vertex)
+    :change(name, mass) => :change(name.bytes, mass)
   }
 }
 
@@ -65,9 +68,10 @@ pub fn parse(line: [u8]) -> Record? {
     ["limit", phase, mass] => :limit(parse_phase(phase), parse_mass(mass))
     ["corner", phase, arm, mass] =>
       :corner(parse_phase(phase), Vertex { arm: parse_arm(arm), mass: parse_mass(mass) })
-    ["point" | "burn" | "taxi" | "limit", _, _, _, ..]
+    ["change", name, mass] => :change(parse_name(name), parse_mass(mass))
+    ["point" | "burn" | "taxi" | "limit" | "change", _, _, _, ..]
       | ["load" | "tank" | "corner", _, _, _, _, ..] => fail LineProblem.extra_field
-    ["point" | "burn" | "taxi" | "limit" | "load" | "tank" | "corner", ..] =>
+    ["point" | "burn" | "taxi" | "limit" | "change" | "load" | "tank" | "corner", ..] =>
       fail LineProblem.missing_field
     else => fail LineProblem.unknown_record
   }

@@ -6,6 +6,7 @@ test "each record is read in tenths and thousandths" {
   expect parse("taxi main 0.1") == :taxi("main", 1)
   expect parse("limit zero-fuel 62.7") == :limit(:zero_fuel, 627)
   expect parse("corner ramp -2.4 500") == :corner(:ramp, Vertex { arm: -2400, mass: 5000 })
+  expect parse("change bags 45.5") == :change("bags", 455)
 }
 
 test "blanks, a comment and one CR are ignored" {
@@ -43,6 +44,15 @@ test "a load sheet's records are checked in the same order" {
   expect parse("corner main x x") fails :bad_phase
   expect parse(each("taxi a -1", "limit ramp -1", "corner ramp x 2000001")) fails :bad_number
   expect parse(each("limit ramp 2000000.1", "corner ramp 100001 x")) fails :range
+}
+
+test "a change's fields are checked as a burn's are" {
+  expect parse("Change a 1") fails :unknown_record
+  expect parse(each("change", "change !")) fails :missing_field
+  expect parse(each("change ! 1 1", "change a 1 1 1 1")) fails :extra_field
+  expect parse("change ! x") fails :bad_name
+  expect parse(each("change a -5", "change a +5", "change a 1.25")) fails :bad_number
+  expect parse("change a 2000000.1") fails :range
 }
 
 test "a name has up to 32 ASCII letters, digits, underscores and hyphens" {

@@ -1,5 +1,5 @@
-// What a list of records means, and when the spec refuses one (R2 to R5), for the claims in
-// plan.stet. None of this runs. It works everything out from the records, and keeps no state.
+// What a list of records means, and when the spec refuses one (R2 to R5, R15), for the claims
+// in plan.stet. None of this runs. It works everything out from the records, and keeps no state.
 import ./envelope
 import ./flight { Flight }
 import ./fuel { Burn }
@@ -105,17 +105,29 @@ pub spec fn declares(entry: Entry, wanted: [u8]) -> Bool {
   entry is :load(name, _, _) | :tank(name, _, _) and name == wanted
 }
 
+// R15: the same records, but the load or tank that has this name has this mass.
+pub spec fn with_mass(entries: [Entry], name: [u8], mass: Mass) -> [Entry] {
+  last = entries.last() else return []
+  earlier = entries[..entries.size - 1]
+  match last {
+    :load(own, _, arm) if own == name => earlier + [:load(name, mass, arm)]
+    :tank(own, _, arm) if own == name => earlier + [:tank(name, mass, arm)]
+    else => with_mass(earlier, name, mass) + [last]
+  }
+}
+
 // The records of these lines, or the reason why the first bad one is refused.
 pub spec fn after_lines(lines: [[u8]]) -> [Entry] fails LineProblem {
   last = lines.last() else return []
   after_line(after_lines(lines[..lines.size - 1]), last)
 }
 
-// The records after one more line, or the reason why that line is refused.
+// The records after one more line, or the reason why that line is refused. A change isn't kept as
+// a record of its own, but is written into the one that it names.
 pub spec fn after_line(entries: [Entry], line: [u8]) -> [Entry] fails LineProblem {
   entry = grammar.entry(line) else return entries
   if refusal(entries, entry) is some(problem) { fail problem }
-  entries + [entry]
+  if entry is :change(name, mass) { with_mass(entries, name, mass) } else { entries + [entry] }
 }
 
 // Checks 4 and 5 of a line.
@@ -134,6 +146,10 @@ pub spec fn refusal(earlier: [Entry], entry: Entry) -> LineProblem? {
     }
     :limit(phase, _) => if limit_of(earlier, phase) is none { none } else { :duplicate_limit }
     :corner(phase, _) => if corners(earlier, phase).size >= 100 { :too_many_points } else { none }
+    :change(name, mass) => {
+      if named(earlier, name) is none { return :unknown_name }
+      if mass < burned_from(earlier, name) + taxied_from(earlier, name) { :overdrawn } else { none }
+    }
   }
 }
 
