@@ -497,6 +497,48 @@ test "P6: a load sheet agrees with the model, with its corners reversed or rotat
   )
 }
 
+// Puts a change somewhere among the case's lines, nearly always after the line that it names.
+fn insert_random_change(edit rng: random.Rng, case: Case, edit lines: List<Text>) {
+  is_tank = rng.below(2) == 0
+  (record, items) = if is_tank { ("tank t", case.tanks) } else { ("load l", case.loads) }
+  index = rng.below(items.size)
+  name = "{record.last_bytes(1)}{index}"
+  own_line = lines.find_where(line => line.starts_with("{record}{index} ")) else panic("it's there")
+  first = if rng.below(20) == 0 { 0 } else { own_line + 1 }
+
+  issued = items[index].mass
+  drawn = if is_tank {
+    (case.burns + case.taxis).filter(draw => draw.0 == index).sum(draw => draw.1)
+  } else {
+    0
+  }
+
+  masses = [0, max(0, drawn - 1), drawn, drawn + 1, issued, drawn + rng.below(2 * issued + 1)]
+  mass = if rng.below(20) == 0 { 20_000_000 } else { masses[rng.below(masses.size)] }
+  lines.insert(first + rng.below(lines.size - first + 1), "change {name} {mass / 10}.{mass % 10}")
+}
+
+test "P6: a plan with changes anywhere agrees with the model, and so do its errors" (seed: u32)
+    with scenarios {
+  var rng = random.new(seed)
+  with_tool(
+    () => for _ in 0..10 {
+      var case = if rng.below(2) == 0 { random_case(edit rng) } else { random_sheet(edit rng) }
+      var lines = case.input().lines().map(line => Text(line))
+      for _ in 0..1 + rng.below(4) { insert_random_change(edit rng, case, edit lines) }
+
+      ran = run_command("", input: lines.join("\n"))
+      if case.take_changes(lines) is some(error_line) {
+        expect ran == refused(error_line)
+      } else {
+        stdout = case.output()
+        exit_code: u8 = if stdout.ends_with("verdict inside\n") { 0 } else { 1 }
+        expect ran == CommandResult { exit_code, stdout }
+      }
+    }
+  )
+}
+
 fn excursion_lines(ran: CommandResult) -> Text {
   ran.stdout.lines().filter(line => line.starts_with("excursion")).join("\n")
 }
@@ -591,5 +633,10 @@ test "P7: so does a valid input with one byte changed, or cut short" (position: 
 test "P7: and so does a load sheet" (position: u16, byte: u8) with scenarios {
   valid = "{aircraft}taxi fwd 0.5\nburn fwd 10\nlimit zero-fuel 800\n"
     + "corner ramp 2 0\ncorner ramp 3 0\ncorner ramp 2.5 1000\n"
+  with_tool(() => expect_damage_is_handled(valid, position, byte))
+}
+
+test "P7: and a plan with changes" (position: u16, byte: u8) with scenarios {
+  valid = "{aircraft}taxi fwd 5\nburn fwd 10\nchange fwd 15\nchange plane 790.5\nchange aft 0\n"
   with_tool(() => expect_damage_is_handled(valid, position, byte))
 }

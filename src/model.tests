@@ -170,3 +170,27 @@ pub fn Case.input(self) -> Text {
 
   input
 }
+
+// Takes the case's own input with `change` lines put in. Returns the error line, if there's one.
+// Otherwise the case now has the masses that a crew would get by rewriting the original lines.
+pub fn Case.take_changes(edit self, lines: [Text]) -> Text? {
+  var held = Map<Text, Int>(), drawn = Map<Text, Int>()
+  for i, line in lines {
+    [keyword, name, number, ..] = line.words().list() else panic("every record has three fields")
+    if keyword == "point" or keyword == "corner" or keyword == "limit" { continue }
+    if keyword == "change" and not held.has(name) { return "error line {i + 1}: unknown-name" }
+
+    mass = number.replace(".", "").to_int() else panic("every mass has one decimal")
+    edit taken = drawn.get_or_insert(name, 0)
+    if keyword == "burn" or keyword == "taxi" { taken += mass } else { held[name] = mass }
+    if taken > held[name] { return "error line {i + 1}: overdrawn" }
+  }
+
+  for i in 0..@loads.size { @loads[i].mass = held["l{i}"] }
+  for i in 0..@tanks.size { @tanks[i].mass = held["t{i}"] }
+
+  [ramp, _, landing, zero_fuel] =
+    @phases().map(aboard => aboard.sum(item => item.mass)) else panic("there are four phases")
+  if landing == 0 or (@is_load_sheet() and zero_fuel == 0) { return "error: no-mass" }
+  if ramp > 20_000_000 { "error: too-heavy" } else { none }
+}
