@@ -97,3 +97,22 @@ envelope zero-fuel outside
 verdict outside
 END
 check 1
+
+# Half a million loads that are far too heavy as they're issued, and a million and a half changes,
+# which end at the greatest ramp mass. The tank gets just what each burn takes as it goes.
+awk 'BEGIN {
+  print "point 0 0\npoint 100000 0\npoint 100000 2000000\npoint 0 2000000"
+  print "tank t 1 100000\ntaxi t 1"
+  for (i = 1; i <= 500000; i++) print "load l" i, 2000000, 100000
+  for (i = 1; i <= 500000; i++) print "change l" i, "0\nchange t", i + 1, "\nburn t 1"
+  for (i = 500000; i >= 1; i--) print "change l" i, 2
+  print "change t 1000000"
+}' > in
+cat > expected <<'END'
+ramp 2000000.0 100000.000 unchecked
+takeoff 1999999.0 100000.000 inside
+landing 1499999.0 100000.000 inside
+zero-fuel 1000000.0 100000.000 unchecked
+verdict inside
+END
+check 0
