@@ -70,7 +70,14 @@ pub proof fn no_fuel_is_used_twice(lines: [[u8]], tank: [u8]) {
     rules.taxied_from(entries, tank) + rules.burned_from(entries, tank) <= held
   }
 
-  if lines.size > 0 { no_fuel_is_used_twice(lines[..lines.size - 1], tank) }
+  if lines.last() is some(line) {
+    spec earlier = lines[..lines.size - 1]
+    no_fuel_is_used_twice(earlier, tank)
+    if rules.after_lines(earlier) returns entries
+        and grammar.entry(line) returns some(:change(name, mass)) {
+      rules.other_names_are_kept(entries, name, mass)
+    }
+  }
 }
 
 // A phase's limit, or all of its corners.

@@ -10,6 +10,8 @@ import ./records { LineProblem }
 import ./sheet { Bounds, Phase, Sheet }
 import ./units { Mass }
 
+part proofs/rules
+
 // The vertices in file order.
 pub spec fn points(entries: [Entry]) -> [Vertex] {
   entries.flat_map(entry => if entry is :point(vertex) { [vertex] } else { [] })
