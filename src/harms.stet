@@ -1,12 +1,14 @@
-// What must never happen to someone who relies on a load sheet (NOTES.md, rules 7 to 9), in terms
+// What must never happen to someone who relies on a report (NOTES.md, rules 7 to 10), in terms
 // of the records that they wrote. None of this runs.
 import ./flight { Findings, Flight }
 import ./fuel
 import ./grammar { Entry }
 import ./polygon
+import ./records { LineProblem }
 import ./rules
 import ./runs { Run }
 import ./sheet { Phase }
+import ./units { Mass }
 
 part proofs/harms
 
@@ -63,7 +65,7 @@ pub proof fn no_bound_is_forgotten(lines: [[u8]], entries: [Entry], flight: Flig
   }
 }
 
-// Rule 9: what's taxied and burned from a tank never adds up to more than it held at the ramp.
+// Rules 4 and 9: what's taxied and burned from a tank never adds up to more than its latest mass.
 pub proof fn no_fuel_is_used_twice(lines: [[u8]], tank: [u8]) {
   claim if rules.after_lines(lines) returns entries {
     held = if rules.named(entries, tank) is some(:tank(_, mass, _)) { mass } else { 0 }
@@ -119,4 +121,40 @@ pub proof fn a_bound_only_tightens(
     plain_findings.excursions.map(excursion => excursion.steps),
     plain.last_step + 1,
   )
+}
+
+// Each line's record just as it's written, changes included.
+spec fn as_written(lines: [[u8]]) -> [Entry] fails LineProblem {
+  last = lines.last() else return []
+  earlier = as_written(lines[..lines.size - 1])
+  if grammar.entry(last) is some(entry) { earlier + [entry] } else { earlier }
+}
+
+spec fn last_change(written: [Entry], name: [u8]) -> Mass? {
+  last = written.last() else return none
+  if last is :change(changed, mass) and changed == name { return mass }
+  last_change(written[..written.size - 1], name)
+}
+
+// What a crew would write with no `change` record: each load and tank has the mass of its last
+// change anywhere in `changes`, or else its own, and every other record is as it was.
+spec fn rewritten(written: [Entry], changes: [Entry]) -> [Entry] {
+  last = written.last() else return []
+  earlier = rewritten(written[..written.size - 1], changes)
+  match last {
+    :load(name, mass, arm) => earlier + [:load(name, last_change(changes, name) else mass, arm)]
+    :tank(name, mass, arm) => earlier + [:tank(name, last_change(changes, name) else mass, arm)]
+    :change(_, _) => earlier
+    else => earlier + [last]
+  }
+}
+
+// Rule 10. `main` claims that the whole report, and `no-mass` or `too-heavy`, come from these
+// entries alone, so a mass that was replaced can't show anywhere.
+pub proof fn only_the_latest_mass_counts(lines: [[u8]]) {
+  claim if rules.after_lines(lines) returns entries {
+    as_written(lines) returns written and entries == rewritten(written, written)
+  }
+
+  changes_are_written_in(lines)
 }

@@ -92,3 +92,104 @@ proof fn names_are_kept(entries: [Entry], bound: Bound, name: [u8]) {
 
   if entries.size > 0 { names_are_kept(entries[..entries.size - 1], bound, name) }
 }
+
+// No name is repeated, and each change comes after the record that it names.
+spec fn has_sound_names(written: [Entry]) -> Bool {
+  last = written.last() else return true
+  earlier = written[..written.size - 1]
+  has_sound_names(earlier) and match last {
+    :load(name, _, _) | :tank(name, _, _) => rules.named(earlier, name) is none
+    :change(name, _) => rules.named(earlier, name) is not none
+    else => true
+  }
+}
+
+spec fn is_rewriting(entries: [Entry], written: [Entry]) -> Bool {
+  entries == rewritten(written, written) and has_sound_names(written)
+}
+
+proof fn changes_are_written_in(lines: [[u8]]) {
+  claim if rules.after_lines(lines) returns entries {
+    as_written(lines) returns written and is_rewriting(entries, written)
+  }
+
+  if lines.last() is some(line) {
+    spec earlier = lines[..lines.size - 1]
+    changes_are_written_in(earlier)
+    if rules.after_lines(earlier) returns entries
+        and as_written(earlier) returns written
+        and grammar.entry(line) returns some(entry)
+        and rules.refusal(entries, entry) is none {
+      if entry is :change(name, mass) {
+        a_change_is_written_in(entries, written, name, mass)
+      } else {
+        another_record_is_added(entries, written, entry)
+      }
+    }
+  }
+}
+
+proof fn a_change_is_written_in(entries: [Entry], written: [Entry], name: [u8], mass: Mass) {
+  require is_rewriting(entries, written) and rules.named(entries, name) is not none
+  claim is_rewriting(rules.with_mass(entries, name, mass), written + [:change(name, mass)])
+
+  rewriting_keeps_names(written, written, name)
+  one_more_change(written, written, name, mass)
+}
+
+proof fn another_record_is_added(entries: [Entry], written: [Entry], entry: Entry) {
+  require is_rewriting(entries, written) and entry is not :change(_, _)
+  require if entry is :load(name, _, _) | :tank(name, _, _) { rules.named(entries, name) is none }
+  claim is_rewriting(entries + [entry], written + [entry])
+
+  an_idle_record(written, written, entry)
+  spec longer = written + [entry]
+  prove longer[..longer.size - 1] == written and longer.last() == entry
+  if entry is :load(name, _, _) | :tank(name, _, _) {
+    rewriting_keeps_names(written, written, name)
+    a_new_name_has_no_change(written, name)
+    prove last_change(longer, name) is none
+  }
+
+  prove rewritten(longer, longer) == entries + [entry]
+  prove has_sound_names(longer)
+}
+
+proof fn a_new_name_has_no_change(written: [Entry], name: [u8]) {
+  require has_sound_names(written) and rules.named(written, name) is none
+  claim last_change(written, name) is none
+
+  if written.size > 0 { a_new_name_has_no_change(written[..written.size - 1], name) }
+}
+
+proof fn rewriting_keeps_names(written: [Entry], changes: [Entry], name: [u8]) {
+  claim (rules.named(rewritten(written, changes), name) is none)
+    == (rules.named(written, name) is none)
+
+  if written.size > 0 {
+    rewriting_keeps_names(written[..written.size - 1], changes, name)
+  }
+}
+
+// A record rewrites nothing unless it's a change to a name that's there.
+proof fn an_idle_record(written: [Entry], changes: [Entry], entry: Entry) {
+  require if entry is :change(name, _) { rules.named(written, name) is none }
+  claim rewritten(written, changes + [entry]) == rewritten(written, changes)
+
+  if written.size > 0 { an_idle_record(written[..written.size - 1], changes, entry) }
+}
+
+proof fn one_more_change(written: [Entry], changes: [Entry], name: [u8], mass: Mass) {
+  require has_sound_names(written)
+  claim rewritten(written, changes + [:change(name, mass)])
+    == rules.with_mass(rewritten(written, changes), name, mass)
+
+  if written.last() is some(last) {
+    spec earlier = written[..written.size - 1]
+    if rules.declares(last, name) {
+      an_idle_record(earlier, changes, :change(name, mass))
+    } else {
+      one_more_change(earlier, changes, name, mass)
+    }
+  }
+}
