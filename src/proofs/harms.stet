@@ -37,20 +37,12 @@ proof fn runs_are_unique(a: [Run], b: [Run], step_count: Int) {
   if a.size > 0 and b.size > 0 {
     spec x = a[a.size - 1]
     spec y = b[b.size - 1]
-    last_run_is_last(a, step_count)
     prove not runs.covers(a, x.from - 1) and not runs.covers(b, y.from - 1)
 
     // Both end at the last outside step, and begin just after the last inside one before it.
     prove x == y
     runs_are_unique(a[..a.size - 1], b[..b.size - 1], x.from)
   }
-}
-
-proof fn last_run_is_last(all: [Run], step_count: Int) {
-  require runs.are_apart(all, step_count) and all.size > 0
-  claim every i in 0..all.size - 1 { all[i].to + 2 <= all[all.size - 1].from }
-
-  if all.size > 1 { last_run_is_last(all[..all.size - 1], step_count) }
 }
 
 proof fn only_the_bound_changes(entries: [Entry], bound: Bound) {
@@ -142,17 +134,12 @@ proof fn another_record_is_added(entries: [Entry], written: [Entry], entry: Entr
   require if entry is :load(name, _, _) | :tank(name, _, _) { rules.named(entries, name) is none }
   claim is_rewriting(entries + [entry], written + [entry])
 
+  // The earlier records are rewritten as they were, and a new load or tank keeps its own mass.
   an_idle_record(written, written, entry)
-  spec longer = written + [entry]
-  prove longer[..longer.size - 1] == written and longer.last() == entry
   if entry is :load(name, _, _) | :tank(name, _, _) {
     rewriting_keeps_names(written, written, name)
     a_new_name_has_no_change(written, name)
-    prove last_change(longer, name) is none
   }
-
-  prove rewritten(longer, longer) == entries + [entry]
-  prove has_sound_names(longer)
 }
 
 proof fn a_new_name_has_no_change(written: [Entry], name: [u8]) {

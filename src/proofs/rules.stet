@@ -25,12 +25,9 @@ pub proof fn draws_keep_their_arms(entries: [Entry], name: [u8], mass: Mass) {
 
   if entries.last() is some(last) {
     spec earlier = entries[..entries.size - 1]
-    if declares(last, name) {
-      prove changed[..changed.size - 1] == earlier
-    } else {
+    if not declares(last, name) {
       draws_keep_their_arms(earlier, name, mass)
       prove changed[..changed.size - 1] == with_mass(earlier, name, mass)
-      prove changed.last() == last
       if last is :burn(tank, _) | :taxi(tank, _) { arm_is_kept(earlier, name, mass, tank) }
     }
   }
@@ -43,8 +40,6 @@ proof fn arm_is_kept(entries: [Entry], name: [u8], mass: Mass, tank: [u8]) {
   } else {
     found is not some(:tank(_, _, _))
   }
-
-  other_names_are_kept(entries, name, mass)
 }
 
 pub proof fn other_names_are_kept(entries: [Entry], name: [u8], mass: Mass) {
