@@ -4,7 +4,7 @@ import ./flight { Flight }
 import ./fuel { Burn, Takeoff }
 import ./grammar { Entry }
 import ./polygon { Vertex }
-import ./records { LineProblem }
+import ./records { LineProblem, Record }
 import ./rules
 import ./sheet { Bounds, Phase, Sheet }
 import ./units { Arm, Mass, State, max_arm, max_mass }
@@ -133,6 +133,16 @@ pub fn Plan.add_line(edit self, line: [u8]) {
   claim never panics
 
   record = records.parse(line) else return
+  @add_record(record)
+}
+
+fn Plan.add_record(edit self, record: Record) {
+  claim if rules.refusal(old @entries, record.entry()) is some(problem) {
+    fails problem
+  } else {
+    succeeds and @entries == rules.after_entry(old @entries, record.entry())
+  }
+
   match record {
     :point(vertex) => @add_vertex(vertex)
     :load(name, mass, arm) => @add_item(name, Item(mass, arm, is_tank: false))

@@ -124,11 +124,15 @@ pub spec fn after_lines(lines: [[u8]]) -> [Entry] fails LineProblem {
   after_line(after_lines(lines[..lines.size - 1]), last)
 }
 
-// The records after one more line, or the reason why that line is refused. A change isn't kept as
-// a record of its own, but is written into the one that it names.
+// The records after one more line, or the reason why that line is refused.
 pub spec fn after_line(entries: [Entry], line: [u8]) -> [Entry] fails LineProblem {
   entry = grammar.entry(line) else return entries
   if refusal(entries, entry) is some(problem) { fail problem }
+  after_entry(entries, entry)
+}
+
+// A change isn't kept as a record of its own, but is written into the one that it names.
+pub spec fn after_entry(entries: [Entry], entry: Entry) -> [Entry] {
   if entry is :change(name, mass) { with_mass(entries, name, mass) } else { entries + [entry] }
 }
 

@@ -16,14 +16,47 @@ proof fn nothing_is_burned_at_takeoff(burns: [fuel.Burn]) {
   if burns.size > 0 { nothing_is_burned_at_takeoff(burns[..burns.size - 1]) }
 }
 
+spec fn has_every_limit(entries: [Entry]) -> Bool {
+  every entry in entries {
+    if entry is :limit(phase, limit) { rules.limit_of(entries, phase) == limit }
+  }
+}
+
 proof fn every_limit_is_kept(lines: [[u8]]) {
-  claim if rules.after_lines(lines) returns entries {
-    every entry in entries {
-      if entry is :limit(phase, limit) { rules.limit_of(entries, phase) == limit }
+  claim if rules.after_lines(lines) returns entries { has_every_limit(entries) }
+
+  if lines.last() is some(line) {
+    spec earlier = lines[..lines.size - 1]
+    every_limit_is_kept(earlier)
+    if rules.after_lines(earlier) returns entries
+        and grammar.entry(line) returns some(entry)
+        and rules.refusal(entries, entry) is none {
+      a_record_keeps_limits(entries, entry)
     }
   }
+}
 
-  if lines.size > 0 { every_limit_is_kept(lines[..lines.size - 1]) }
+proof fn a_record_keeps_limits(entries: [Entry], entry: Entry) {
+  require has_every_limit(entries)
+  require if entry is :limit(phase, _) { rules.limit_of(entries, phase) is none }
+  claim has_every_limit(rules.after_entry(entries, entry))
+
+  if entry is :change(name, mass) {
+    rules.other_records_are_kept(entries, name, mass)
+    a_change_adds_no_limit(entries, name, mass)
+  }
+}
+
+proof fn a_change_adds_no_limit(entries: [Entry], name: [u8], mass: Mass) {
+  spec changed = rules.with_mass(entries, name, mass)
+  claim changed.size == entries.size
+  claim every i, entry in changed {
+    if entry is :limit(_, _) { entry == entries[i] }
+  }
+
+  if entries.size > 0 {
+    a_change_adds_no_limit(entries[..entries.size - 1], name, mass)
+  }
 }
 
 // The outside steps can be cut into longest runs in only one way.
