@@ -59,6 +59,15 @@ It then prints:
 A phase is `unchecked` if nothing applies to it. The main envelope judges every step from takeoff to
 landing, and never ramp, taxiing or zero-fuel.
 
+For a last-minute change, leave the plan as it was issued and write the new mass underneath:
+
+    change plane 780   # NAME MASS: a load's mass, or a tank's fuel at the ramp
+    change aft 120
+
+The arm stays the same, a name's last change counts, and the report is for the latest masses. Taxi
+and burn lines keep their amounts. So a change that gives a tank less than the lines above it have
+drawn is `overdrawn`, and those lines have to be rewritten.
+
 Time grows with the fuel burned times the number of vertices. The longest flight allowed has 20
 million steps. It takes about 0.3 s with 4 vertices, and 2 s with 100 whose edges are short. Through
 a saw of 98 edges that each span the whole flight, it has taken from 8 s to 11 s in different runs.
@@ -77,10 +86,13 @@ input prints nothing on standard output.
   only when no file is named (src/main.stet).
 - A line is split into fields and read as the spec says, or gets the spec's first error. A number is
   exactly the value written (src/records.stet).
-- An accepted line adds its own record and nothing else. Ramp is the sum over every load and tank,
-  takeoff is ramp less each taxi at its own tank's arm, and zero-fuel is the loads alone. The burns
-  keep their order, each with its amount and its own tank's arm. Zero burns are left out (R2 to R5,
-  src/plan.stet).
+- An accepted line adds its own record and nothing else, or if it's a change, replaces one mass and
+  nothing else. Ramp is the sum over every load and tank, takeoff is ramp less each taxi at its own
+  tank's arm, and zero-fuel is the loads alone. The burns keep their order, each with its amount and
+  its own tank's arm. Zero burns are left out (R2 to R5 and R15, src/plan.stet).
+- Once every line is accepted, the report, `no-mass` and `too-heavy` are those of the plan with each
+  load's and tank's last change written into its own line, and the `change` lines left out
+  (src/harms.stet).
 - A plan is refused exactly when the spec says so, for the first reason in the spec's order, and a
   bad line is given its own number (src/plan.stet, and `read_flight` in src/main.stet).
 - An outline is accepted exactly when it meets R8 (src/envelope.stet), and a verdict is only ever
@@ -95,10 +107,11 @@ input prints nothing on standard output.
   envelope too (R12 to R14, src/sheet.stet and src/flight.stet).
 - The verdict is never `inside` while any `limit` line is exceeded, or a phase is outside the
   outline of its `corner` lines (src/harms.stet).
-- If two plans differ only by a limit or a phase's whole envelope, and both get a report, their
-  excursions are the same. The one that has it is never `inside` when the other is `outside`
+- If two plans, with their changes made, differ only by a limit or a phase's whole envelope, and
+  both get a report, their excursions are the same. The one that has it is never `inside` when the
+  other is `outside` (src/harms.stet).
+- What's taxied and burned from a tank never adds up to more than its latest mass
   (src/harms.stet).
-- What's taxied and burned from a tank never adds up to more than it held (src/harms.stet).
 - A CG is rounded to the nearest thousandth, with ties away from zero (P5, src/units.stet).
 - The report is laid out as the spec says, and each printed number has just the value that's meant
   (src/report.stet and src/layout.stet).
@@ -129,7 +142,7 @@ the standard streams. Which files it may read is checked at run time (package.st
 - The text of an error line: the spelling of its word and any phase, and that it shows the failure
   that was found. Every word has a test.
 - That the whole output agrees with a model that uses exact fractions, for plain plans and load
-  sheets, also with the vertices reversed and rotated (P6).
+  sheets, also with the vertices reversed and rotated, or with changes put in anywhere (P6).
 - That the whole program ends on arbitrary or damaged input, with a report or one error line (P7).
 - Real files, pipes and closed streams, and very large inputs, by the scripts in test/. They check
   the answers and not the time.
