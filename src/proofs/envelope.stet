@@ -173,7 +173,7 @@ proof fn edges_on_one_line_touch(a: Edge, b: Edge, at: Places) {
 
   // or an end of a is within b's.
   arm_decides(b, a.from)
-  arm_decides(b, a.to)
+  arm_decides(b, a.to)  // Either end of a will do, as either end of b did.
 }
 
 proof fn ranges_overlap(a_from: Int, a_to: Int, b_from: Int, b_to: Int, at: Places) {
