@@ -6,6 +6,10 @@ even when takeoff and landing are both inside. It also checks the ramp, takeoff,
 zero-fuel phases against any limits and envelopes that you give them. SPEC.md has the input format,
 the limits and the errors.
 
+**The flight is checked in steps of 0.1 of fuel burned, and not between them.** So use a small unit
+of mass, such as kilograms or pounds. In tonnes a step is 100 kg, and a shorter stretch outside the
+envelope can be missed.
+
 **A plan that's cut short is checked as it stands.** There's no end marker. If a pipe's writer dies
 or a save is half done, the missing loads, burns and limits go unnoticed, and the lines that are
 there may get `inside`.
@@ -76,46 +80,49 @@ own envelope is tested only once, and adds no time that shows. These are measure
 limits.
 
 ## What's proved
-The proofs run from the lines that are read to the bytes that are printed and the exit code
-(`main` in src/main.stet). Exit 0 or 1 comes with the whole, right report on those lines, and 0
-means exactly that no step and no phase is outside. Exit 2 comes when the arguments or the input are
-bad, or a read or a write fails. Its only other cause is a file that changes while it's read. Bad
-input prints nothing on standard output.
+The proofs run from the lines that are read to the report that's printed and the exit code. R and P
+numbers are SPEC.md's rules and promises.
 
+The answer:
+- Exit 0 or 1 comes with the whole, right report on the lines that were read. It's 0 exactly when no
+  step and no phase is outside (src/main.stet).
+- Exit 2 comes only from bad arguments, bad input, a failed read or write, or a file that changed
+  while it was read. Bad input prints nothing on standard output (src/main.stet).
+- Each run of steps outside the main envelope is reported once, from its first step to its last,
+  with the mass and CG at its start (P3, src/runs.stet and src/flight.stet).
+- Inside or outside is decided on the exact CG, and an edge or a vertex counts as inside (P1,
+  src/polygon.stet).
+- Each phase is judged by its own limit and envelope. Only takeoff and landing are also judged by
+  the main envelope (R12 to R14, src/sheet.stet and src/flight.stet).
+- The verdict is never `inside` while a phase is over its limit or outside its own envelope
+  (src/harms.stet).
+- Adding a limit, or an envelope for a phase that had none, never turns `outside` into `inside`. If
+  both plans get a report, their excursions are the same (src/harms.stet).
+- The report is laid out as the spec says. Only the CG is rounded: to the nearest thousandth, with
+  ties away from zero (P5, src/units.stet, src/report.stet and src/layout.stet).
+
+Masses and fuel:
+- Ramp is the sum of every load and tank. Takeoff is ramp less the taxi fuel, and zero-fuel is the
+  loads alone. Burns happen in the order written, and fuel leaves at its own tank's arm (R2 and R3,
+  src/plan.stet).
+- The mass and moment at each step are exact (P2, src/fuel.stet).
+- Only each load's and tank's latest mass counts in the report, and for `no-mass` and `too-heavy`
+  (R15, src/harms.stet).
+- A taxi or a burn is allowed exactly when its tank holds enough at that line (P4, src/fuel.stet and
+  src/plan.stet). In a plan that gets a report, what's taxied and burned from a tank never adds up
+  to more than its latest mass (src/harms.stet).
+
+The input:
 - The arguments are judged before anything is read. The input is read once, and it's standard input
   only when no file is named (src/main.stet).
-- A line is split into fields and read as the spec says, or gets the spec's first error. A number is
-  exactly the value written (src/records.stet).
-- An accepted line adds its own record and nothing else, or if it's a change, replaces one mass and
-  nothing else. Ramp is the sum over every load and tank, takeoff is ramp less each taxi at its own
-  tank's arm, and zero-fuel is the loads alone. The burns keep their order, each with its amount and
-  its own tank's arm. Zero burns are left out (R2 to R5 and R15, src/plan.stet).
-- Once every line is accepted, the report, `no-mass` and `too-heavy` are those of the plan with each
-  load's and tank's last change written into its own line, and the `change` lines left out
-  (src/harms.stet).
-- A plan is refused exactly when the spec says so, for the first reason in the spec's order, and a
-  bad line is given its own number (src/plan.stet, and `read_flight` in src/main.stet).
-- An outline is accepted exactly when it meets R8 (src/envelope.stet), and a verdict is only ever
-  given on outlines that do (`Flight` in src/flight.stet, and `Sheet` in src/sheet.stet).
-- The inside test follows R7 exactly, edges and vertices included (P1, src/polygon.stet).
-- The mass and moment at each step are exact (P2), and a draw is allowed exactly when the tank holds
-  enough (P4, both in src/fuel.stet).
-- The run finder gives exactly the longest runs of outside steps (P3, src/runs.stet). So the
-  excursions are exactly the stretches that are outside, each with the exact state at its start, and
-  the takeoff and landing states are right (src/flight.stet).
-- Each phase is judged by its own limit and envelope, and only takeoff and landing by the main
-  envelope too (R12 to R14, src/sheet.stet and src/flight.stet).
-- The verdict is never `inside` while any `limit` line is exceeded, or a phase is outside the
-  outline of its `corner` lines (src/harms.stet).
-- If two plans, with their changes made, differ only by a limit or a phase's whole envelope, and
-  both get a report, their excursions are the same. The one that has it is never `inside` when the
-  other is `outside` (src/harms.stet).
-- What's taxied and burned from a tank never adds up to more than its latest mass
-  (src/harms.stet).
-- A CG is rounded to the nearest thousandth, with ties away from zero (P5, src/units.stet).
-- The report is laid out as the spec says, and each printed number has just the value that's meant
-  (src/report.stet and src/layout.stet).
-- Taking a line, finishing the plan and checking the flight each come to an end. None of them can
+- Each line is read as the spec says, and a number is exactly the value written (src/records.stet).
+- A plan is refused exactly when the spec says so. The fault that's found is the first in the spec's
+  order, with the right line number (src/plan.stet and src/main.stet). Printing it is only tested.
+- An outline of 3 to 100 vertices is accepted exactly when it doesn't cross or touch itself, and no
+  verdict is given on any other (R8, src/envelope.stet, src/flight.stet and src/sheet.stet).
+
+Crashes:
+- Judging a line, judging the whole plan and checking the flight always finish. None of them can
   panic, and nor can printing the report.
 - In this program's own code, nothing overflows and no index is out of range. The one exception is
   the count of lines, which is checked at run time against 2^63.
@@ -139,8 +146,8 @@ the standard streams. Which files it may read is checked at run time (package.st
 - That a file that's saved during a check gets the answer for one whole version, or `unreadable`.
   A save is noticed by the file's size and time, so one that changes neither during the check is
   missed. Nothing is noticed through a pipe, or on a standard input that's partly read or writable.
-- The text of an error line: the spelling of its word and any phase, and that it shows the failure
-  that was found. Every word has a test.
+- The text of an error line: that it shows the fault that was found, with its word, line number and
+  any phase. Every word has a test.
 - That the whole output agrees with a model that uses exact fractions, for plain plans and load
   sheets, also with the vertices reversed and rotated, or with changes put in anywhere (P6).
 - That the whole program ends on arbitrary or damaged input, with a report or one error line (P7).
