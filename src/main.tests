@@ -259,6 +259,32 @@ test "a plan that was too heavy as it was issued gets a report once it's changed
   })
 }
 
+const issued_plan = "{envelope_lines}load plane 800 2.5\nload bag 10 2.5\n"
+
+fn bag_too_heavy() -> CommandResult {
+  printed(1, [
+    "takeoff 1050.0 2.500 outside",
+    "landing 1050.0 2.500 outside",
+    "excursion 0.0 0.0 1050.0 2.500",
+    "verdict outside",
+  ])
+}
+
+test "a change that's cut off isn't believed" with scenarios {
+  with_tool(() => {
+    expect run_command("", input: "{issued_plan}change bag 250\n") == bag_too_heavy()
+    expect run_command("", input: "{issued_plan}change bag 25")
+      == refused("error line 7: unended-line")
+  })
+}
+
+test "a plan isn't cleared while its last comment would swallow an added line" with scenarios {
+  with_tool(() => {
+    write_file("plan.txt", "{envelope_lines}load plane 800 2.5\nload bag 10 2.5 # hold")
+    expect run_command("plan.txt") == refused("error line 6: unended-line")
+  })
+}
+
 const bad_inputs: List<(Text, Text)> = [
   ("\u{feff}point 0 0\n", "error line 1: unknown-record"),
   ("load a 1\n", "error line 1: missing-field"),
