@@ -26,6 +26,7 @@
    again.
 10. Every figure and state in the report comes from each load's and tank's latest mass.
 11. A plan without `change` lines gets exactly the answer that it got before there were changes.
+12. I never get a verdict on a plan that stops partway through a line.
 
 ## Other rules
 - There's no `--help` or `--`. Like any other argument that starts with `-`, they give `usage`.

@@ -1,5 +1,5 @@
-// What must never happen to someone who relies on a report (NOTES.md, rules 7 to 10), in terms
-// of the records that they wrote. None of this runs.
+// What must never happen to someone who relies on a report (NOTES.md's rules), in terms of what
+// they wrote. None of this runs.
 import ./flight { Findings, Flight }
 import ./fuel
 import ./grammar { Entry }
@@ -157,4 +157,9 @@ pub proof fn only_the_latest_mass_counts(lines: [[u8]]) {
   }
 
   changes_are_written_in(lines)
+}
+
+// Rule 12. `main` claims this of any input that gets a verdict.
+pub spec fn stops_between_lines(input: [u8]) -> Bool {
+  input.size == 0 or input[input.size - 1] == '\n'
 }

@@ -8,6 +8,7 @@ must only panic explicitly
 import io
 import system
 import ./flight { Findings, Flight }
+import ./harms
 import ./layout
 import ./plan { Plan, PlanProblem }
 import ./records { LineProblem }
@@ -135,10 +136,16 @@ fn check_unchanged(file: io.File, at_start: io.Stat) {
 }
 
 fn read_flight(take reader: io.Reader) -> Flight {
+  proved require reader.position() == 0 and reader.end == system.no_limit
   claim if succeeds { was_read(result) }
   claim if fails failure { is_first_fault(failure) }
   claim before io.Reader.read_until(_, delimiter, max_bytes) {
     delimiter == '\n' and max_bytes == system.no_limit
+  }
+
+  // There's no flight, and so no verdict, for a plan that stops partway through a line.
+  claim every input: List<u8> {
+    if succeeds and io.holds(old reader.name, input) { harms.stops_between_lines(input) }
   }
 
   claim never uses files except [io.Reader.read_until]

@@ -627,6 +627,36 @@ test "whenever a file is saved, the answer is about one whole version of it, or 
   })
 }
 
+// Returns a valid plan with any kind of record, among comments, blank lines and both line ends.
+fn random_annotated_plan(edit rng: random.Rng) -> Text {
+  endings = ["\n", "\r\n", " # hold\n", "#\r\n", "\n \t\n", "\n\r\n", "\n# late # bag\n"]
+  var plan = ""
+  for line in "{random_sheet(edit rng).input()}change l0 0.1\n".lines() {
+    plan.add("{line}{endings[rng.below(endings.size)]}")
+  }
+
+  plan
+}
+
+fn expect_refusal_by_pipe_and_file(input: Str, error_line: Str) {
+  expect run_command("", input: input) == refused(error_line)
+  write_file("a.txt", input)
+  expect run_command("a.txt") == refused(error_line)
+}
+
+test "a plan that stops anywhere within a line is refused at that line" (seed: u32) with scenarios {
+  var rng = random.new(seed)
+  plan = random_annotated_plan(edit rng)
+  with_tool(() => {
+    expect run_command("", input: plan).exit_code <= 1
+    for _ in 0..10 {
+      cut = plan.first_bytes(1 + rng.below(plan.size))
+      if cut.ends_with("\n") { continue }
+      expect_refusal_by_pipe_and_file(cut, "error line {cut.count("\n") + 1}: unended-line")
+    }
+  })
+}
+
 fn expect_report_or_refusal(input: [u8]) {
   ran = run_command("", input: input)
   if ran.exit_code == 2 {
