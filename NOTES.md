@@ -25,7 +25,8 @@
 9. Taxi fuel counts exactly once: it's aboard at the ramp, gone at takeoff, and can't be burned
    again.
 10. Every figure and state in the report comes from each load's and tank's latest mass.
-11. A plan without `change` lines gets exactly the answer that it got before there were changes.
+11. A plan without `change` lines gets exactly the answer that it got before there were changes,
+    unless rule 12 refuses it.
 12. I never get a verdict on a plan that stops partway through a line.
 
 ## Other rules

@@ -10,9 +10,13 @@ the limits and the errors.
 of mass, such as kilograms or pounds. In tonnes a step is 100 kg, and a shorter stretch outside the
 envelope can be missed.
 
-**A plan that's cut short is checked as it stands.** There's no end marker. If a pipe's writer dies
-or a save is half done, the missing loads, burns and limits go unnoticed, and the lines that are
-there may get `inside`.
+**Every line has to end with LF, the last one too.** A plan that stops partway through a line is
+refused with `unended-line`. That has two limits:
+- **A cut just after an LF goes unnoticed.** There's no end marker. If a pipe's writer dies or a
+  save stops there, the later loads, burns, limits and changes are lost, and the lines that are
+  left may get `inside`.
+- **So does text that's already joined to a comment.** If a plan ends in a comment with no LF, a
+  line that's appended to it becomes part of that comment. Check a plan before you add to it.
 
 ## Running it
 `wbcheck [FILE]` reads FILE, or standard input if there's none or it's `-`.
@@ -80,7 +84,7 @@ own envelope is tested only once, and adds no time that shows. These are measure
 limits.
 
 ## What's proved
-The proofs run from the lines that are read to the report that's printed and the exit code. R and P
+The proofs run from the bytes that are read to the report that's printed and the exit code. R and P
 numbers are SPEC.md's rules and promises.
 
 The answer:
@@ -115,6 +119,8 @@ Masses and fuel:
 The input:
 - The arguments are judged before anything is read. The input is read once, and it's standard input
   only when no file is named (src/main.stet).
+- The input is cut into lines at each LF, and a verdict rests on every byte of it. There's none for
+  a plan that stops partway through a line (src/main.stet).
 - Each line is read as the spec says, and a number is exactly the value written (src/records.stet).
 - A plan is refused exactly when the spec says so. The fault that's found is the first in the spec's
   order, with the right line number (src/plan.stet and src/main.stet). Printing it is only tested.
@@ -136,13 +142,14 @@ the standard streams. Which files it may read is checked at run time (package.st
   src/envelope.stet, src/polygon.stet, src/fuel.stet, src/runs.stet, src/flight.stet,
   src/sheet.stet, src/harms.stet and src/main.stet. A misreading of SPEC.md there would be proved
   too. The tests, which use none of those, are the check on that.
-- They assume the claims of Stet's standard library, and take the lines as its reader gives them.
+- They assume the claims of Stet's standard library, and take the bytes as its reader gives them.
+  What they say of those bytes is for an input that stays the same while it's read.
 - They're about runs that end. Memory grows with the names, burns, excursions and the longest line.
   A line takes about twice its size, even if it's a comment, and a load about 125 bytes. If memory
   runs out, the program exits with 102 or is killed by the system, which is the one exception to P7.
 
 ## What's only tested
-- That the file's name is passed on as it's written, and cutting the file's bytes into lines.
+- That the file's name is passed on as it's written.
 - That a file that's saved during a check gets the answer for one whole version, or `unreadable`.
   A save is noticed by the file's size and time, so one that changes neither during the check is
   missed. Nothing is noticed through a pipe, or on a standard input that's partly read or writable.

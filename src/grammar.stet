@@ -17,8 +17,18 @@ pub spec type Entry =
   | corner(Phase, Vertex)
   | change(name: List<u8>, mass: Mass)
 
-// The line comes without its LF. Returns none if it has no fields.
+// The bytes up to and including the first LF, or all of them if there's none.
+pub spec fn first_line(input: [u8]) -> [u8] {
+  if input.find('\n') is some(at) { input[..at + 1] } else { input }
+}
+
+// The line comes as it is in the input, with any LF. Returns none if it has no fields.
 pub spec fn entry(line: [u8]) -> Entry? fails LineProblem {
+  if line.size == 0 or line[line.size - 1] != '\n' { fail :unended_line }
+  entry_before_lf(line[..line.size - 1])
+}
+
+pub spec fn entry_before_lf(line: [u8]) -> Entry? fails LineProblem {
   fields = fields_of(content_of(line))
   keyword = fields.first() else return none
   size = record_size(keyword) else fail :unknown_record

@@ -8,6 +8,7 @@ must only panic explicitly
 import io
 import system
 import ./flight { Findings, Flight }
+import ./grammar
 import ./harms
 import ./layout
 import ./plan { Plan, PlanProblem }
@@ -42,14 +43,12 @@ fn input_path() -> Path? {
 }
 
 spec fn lines_read() -> [[u8]] {
-  io.Reader.read_until.calls.flat_map(call => if call.result is some(some(line)) {
-    [line]
-  } else {
-    []
-  })
+  read_line.calls.flat_map(call => if call.result is some(some(line)) { [line] } else { [] })
 }
 
-spec fn is_input_over() -> Bool { last io.Reader.read_until returned none }
+spec fn bytes_read() -> [u8] { lines_read().flat_map(line => line) }
+
+spec fn is_input_over() -> Bool { last read_line returned none }
 
 // The whole input was read, it's valid, and this is the flight that it describes.
 spec fn was_read(flight: Flight) -> Bool {
@@ -63,7 +62,7 @@ spec fn was_read(flight: Flight) -> Bool {
 spec fn is_first_fault(failure: Failure) -> Bool {
   lines = lines_read()
   match failure {
-    :unreadable => io.Reader.read_until failed _ and rules.after_lines(lines) succeeds
+    :unreadable => io.Reader.fill failed _ and rules.after_lines(lines) succeeds
     :bad_line(number, problem) => number == lines.size
       and number >= 1
       and rules.after_lines(lines[..number - 1]) succeeds
@@ -139,8 +138,12 @@ fn read_flight(take reader: io.Reader) -> Flight {
   proved require reader.position() == 0 and reader.end == system.no_limit
   claim if succeeds { was_read(result) }
   claim if fails failure { is_first_fault(failure) }
-  claim before io.Reader.read_until(_, delimiter, max_bytes) {
-    delimiter == '\n' and max_bytes == system.no_limit
+
+  // The lines that are judged are the input's own bytes, and a flight comes from all of them.
+  claim every input: List<u8> {
+    if io.holds(old reader.name, input) {
+      if is_input_over() { bytes_read() == input } else { bytes_read().is_prefix_of(input) }
+    }
   }
 
   // There's no flight, and so no verdict, for a plan that stops partway through a line.
@@ -148,21 +151,60 @@ fn read_flight(take reader: io.Reader) -> Flight {
     if succeeds and io.holds(old reader.name, input) { harms.stops_between_lines(input) }
   }
 
-  claim never uses files except [io.Reader.read_until]
-  claim never uses Stdin except [io.Reader.read_until]
+  claim never uses files except [read_line]
+  claim never uses Stdin except [read_line]
 
   var gathered = Plan.new(), line_number = 0
 
-  // `each_line` isn't used, since it would drop a byte-order mark, and a CR before `parse` does.
-  while (reader.read_until('\n') catch _ { fail Failure.unreadable }) is some(line) {
+  while (read_line(edit reader) catch _ { fail Failure.unreadable }) is some(line) {
     invariant line_number == lines_read().size
       and rules.after_lines(lines_read()) == gathered.entries
+    invariant reader.name == old reader.name and reader.end == system.no_limit
+    invariant harms.stops_between_lines(bytes_read())
+    invariant every input: List<u8> {
+      if io.holds(reader.name, input) {
+        reader.position() <= input.size and bytes_read() == input[..reader.position()]
+      }
+    }
 
     line_number += 1
     gathered.add_line(line) catch problem { fail Failure.bad_line(line_number, problem) }
   }
 
   gathered.finish() catch problem { fail Failure.bad_plan(problem) }
+}
+
+// Returns the next line with its LF, or none at the end of the input. The Reader's own ways to read
+// a line all drop the LF, so that one which was cut off looks whole.
+fn read_line(edit reader: io.Reader) -> List<u8>? {
+  spec start = (old reader).position()
+  claim reader.name == old reader.name and reader.end == old reader.end
+  claim fails == io.Reader.fill failed _
+  claim if succeeds and result is some(line) { line.size > 0 }
+  claim if succeeds { reader.position() == start + (result else []).size }
+  claim every input: List<u8> {
+    if succeeds and io.holds(reader.name, input) and start <= input.size <= reader.end {
+      (result else []) == grammar.first_line(input[start..])
+    }
+  }
+
+  var size = 0
+  while reader.fill(size + 1) > size {
+    invariant size <= reader.buffered().size and not reader.buffered()[..size].has('\n')
+
+    if reader.buffered()[size..].find('\n') is some(at) {
+      size += at + 1
+      break
+    }
+
+    size = reader.buffered().size
+  }
+
+  if size == 0 { return none }
+
+  line = copy reader.buffered()[..size]
+  reader.skip(size)
+  line
 }
 
 fn print_report(findings: Findings) {

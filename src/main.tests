@@ -57,7 +57,7 @@ test "a takeoff above the envelope, read from -" with scenarios {
 }
 
 test "a CG's tie is rounded away from zero, however the last line ends" with scenarios {
-  input = "point -1 0\npoint 1 0\npoint 0 10\nload a 2 -0.001\nload b 2 0{each("\n", "", "\r")}"
+  input = "point -1 0\npoint 1 0\npoint 0 10\nload a 2 -0.001\nload b 2 0{each("\n", "\r\n")}"
   with_tool(() => {
     expect run_command("", input: input)
       == printed(0, ["takeoff 4.0 -0.001 inside", "landing 4.0 -0.001 inside", "verdict inside"])
@@ -152,9 +152,9 @@ test "a tenth over any one limit is outside" with scenarios {
 
   plan = "{aircraft}taxi fwd 10\nburn aft 20\nlimit {phase}"
   with_tool(() => {
-    expect run_command("", input: "{plan} {mass}").exit_code == 0
+    expect run_command("", input: "{plan} {mass}\n").exit_code == 0
 
-    over = run_command("", input: "{plan} {tenth_less}")
+    over = run_command("", input: "{plan} {tenth_less}\n")
     expect over.exit_code == 1
     expect over.stdout.ends_with("limit {phase} {tenth_less} -0.1 outside\nverdict outside\n")
   })
@@ -285,6 +285,15 @@ test "a plan isn't cleared while its last comment would swallow an added line" w
   })
 }
 
+test "the last line needs its LF whatever it holds" with scenarios {
+  last_line = each(" ", "\t", "\r", "#", "nonsense", "change bag 25\r", "late # bag\rchange bag 25")
+  with_tool(() => {
+    expect_refusal_by_pipe_and_file(last_line, "error line 1: unended-line")
+    expect_refusal_by_pipe_and_file("{issued_plan}{last_line}", "error line 7: unended-line")
+    expect_refusal_by_pipe_and_file("{issued_plan}\n{last_line}", "error line 8: unended-line")
+  })
+}
+
 const bad_inputs: List<(Text, Text)> = [
   ("\u{feff}point 0 0\n", "error line 1: unknown-record"),
   ("load a 1\n", "error line 1: missing-field"),
@@ -293,7 +302,7 @@ const bad_inputs: List<(Text, Text)> = [
   ("limit cruise 1\n", "error line 1: bad-phase"),
   ("# note\nload a 1.25 2\n", "error line 2: bad-number"),
   ("load a 1 2\r\r\n", "error line 1: bad-number"),
-  ("point 0 2000000.1", "error line 1: range"),
+  ("point 0 2000000.1\n", "error line 1: range"),
   ("point 0 0\n".repeat(101), "error line 101: too-many-points"),
   ("load a 1 1\ntank a 1 1\n", "error line 2: duplicate-name"),
   ("limit landing 900\nlimit takeoff 900\nlimit landing 900\n", "error line 3: duplicate-limit"),
@@ -306,6 +315,7 @@ const bad_inputs: List<(Text, Text)> = [
   ),
   ("{envelope_lines}load plane 800 2.5\nchange nobody -5\n", "error line 6: bad-number"),
   ("{aircraft}burn fwd 80\nchange fwd 79.9\nchange fwd 100\n", "error line 9: overdrawn"),
+  ("{issued_plan}change bags 20\nchange bag 25", "error line 7: unknown-name"),
   ("", "error: missing-envelope"),
   ("point 0 0\npoint 1 1\n", "error: short-envelope"),
   ("point 0 0\npoint 2 2\npoint 2 0\npoint 0 2\nload a 1 1\n", "error: bad-envelope"),
@@ -383,6 +393,17 @@ test "two plans that are outside aren't cleared when one is saved over the other
     }
 
     expect operation > 1
+  })
+}
+
+test "a line that's finished during the read makes the file unreadable" with scenarios {
+  with_tool(() => {
+    var answers = List<CommandResult>()
+    cut = "{issued_plan}change bag 25"
+    while check_while_saving(cut, "{cut}0\n", answers.size + 1) is some(ran) { answers.push(ran) }
+
+    answers.dedup()
+    expect answers == [bag_too_heavy(), refused("error: unreadable")]
   })
 }
 
@@ -553,7 +574,7 @@ test "P6: a plan with changes anywhere agrees with the model, and so do its erro
       var lines = case.input().lines().map(line => Text(line))
       for _ in 0..1 + rng.below(4) { insert_random_change(edit rng, case, edit lines) }
 
-      ran = run_command("", input: lines.join("\n"))
+      ran = run_command("", input: lines.join("\n") + "\n")
       if case.take_changes(lines) is some(error_line) {
         expect ran == refused(error_line)
       } else {
@@ -669,12 +690,16 @@ fn expect_report_or_refusal(input: [u8]) {
 }
 
 test "P7: any bytes get a report or one error line" (input: List<u8>) with scenarios {
-  with_tool(() => expect_report_or_refusal(input))
+  with_tool(() => {
+    expect_report_or_refusal(input)
+    expect_report_or_refusal(concat([input, "\n"]))
+  })
 }
 
 fn expect_damage_is_handled(valid: Str, position: u16, byte: u8) {
   at = position % valid.size
   expect_report_or_refusal(valid.bytes[..at])
+  expect_report_or_refusal(concat([valid.bytes[..at], "\n"]))
   for replacement in [byte, '9', '-', '.', ' ', '\n'] {
     expect_report_or_refusal(concat([valid.bytes[..at], [replacement], valid.bytes[at + 1..]]))
   }

@@ -2,7 +2,7 @@ const triangle = "point 0 0\npoint 2 0\npoint 1 5\n"
 
 fn read(input: Str) -> Flight {
   var plan = Plan.new()
-  for line in input.lines() { plan.add_line(line) }
+  for line in input.lines() { plan.add_line("{line}\n") }
   plan.finish()
 }
 

@@ -15,6 +15,7 @@ pub type Record =
   | change(name: Str, mass: Mass)
 
 pub table LineProblem | word: Str {
+  unended_line        | "unended-line"
   unknown_record      | "unknown-record"
   missing_field       | "missing-field"
   extra_field         | "extra-field"
@@ -48,13 +49,25 @@ pub spec fn Record.entry(self) -> Entry {
   }
 }
 
-// The line comes without its LF. Returns none if it has no fields.
-pub fn parse(line: [u8]) -> Record? {
+// The line comes as it is in the input, with any LF. Returns none if it has no fields.
+pub fn parse_line(line: [u8]) -> Record? {
   claim if succeeds {
     grammar.entry(line) == if result is some(record) { some(record.entry()) } else { none }
   }
 
   claim if fails problem { grammar.entry(line) fails problem }
+
+  parse(line.strip_suffix("\n") else fail LineProblem.unended_line)
+}
+
+// The line comes without its LF.
+fn parse(line: [u8]) -> Record? {
+  claim if succeeds {
+    grammar.entry_before_lf(line)
+      == if result is some(record) { some(record.entry()) } else { none }
+  }
+
+  claim if fails problem { grammar.entry_before_lf(line) fails problem }
 
   (content, _) = (line.strip_suffix("\r") else line).cut('#')
   prove content == grammar.content_of(line)

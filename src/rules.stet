@@ -136,7 +136,7 @@ pub spec fn after_entry(entries: [Entry], entry: Entry) -> [Entry] {
   if entry is :change(name, mass) { with_mass(entries, name, mass) } else { entries + [entry] }
 }
 
-// Checks 4 and 5 of a line.
+// The checks of a line that depend on the lines before it.
 pub spec fn refusal(earlier: [Entry], entry: Entry) -> LineProblem? {
   match entry {
     :point(_) => if points(earlier).size >= 100 { :too_many_points } else { none }

@@ -58,7 +58,8 @@ check 1
   head -c 20000000 /dev/zero | tr '\0' 0
   printf '1 0 #'
   head -c 20000000 /dev/zero
-  awk 'BEGIN { for (i = 0; i < 500000; i++) printf "\nload l%d 0.1 0", i }'
+  echo
+  awk 'BEGIN { for (i = 0; i < 500000; i++) printf "load l%d 0.1 0\n", i }'
 } > in
 printf 'takeoff 50001.0 0.000 inside\nlanding 50001.0 0.000 inside\nverdict inside\n' > expected
 check 0

@@ -39,14 +39,19 @@ check 2 '' 'error: unreadable' '"$PROGRAM" <&-'
 check 2 '' 'error: unwritable' '"$PROGRAM" in >&-'
 check 2 '' '' '"$PROGRAM" missing 2> /dev/full'
 
-# The proofs begin with the lines that the reader gives. Here lines of many lengths end all over
-# its buffer, and only the very last one takes more than the tank holds.
+# Lines of many lengths end all over the reader's buffer, and only the very last one takes more than
+# the tank holds.
 awk 'BEGIN {
   printf "tank t 10000 0\r\n"
   for (i = 0; i <= 100000; i++) printf "burn t %" (3 + i % 89) "s\r\n", "0.1"
 }' > long
 check 2 '' 'error line 100002: overdrawn' '"$PROGRAM" long'
 check 2 '' 'error line 100002: overdrawn' 'cat long | "$PROGRAM"'
+
+head -c $(($(wc -c < long) - 1)) long > cut
+check 2 '' 'error line 100002: unended-line' '"$PROGRAM" cut'
+check 2 '' 'error line 100002: unended-line' '"$PROGRAM" < cut'
+check 2 '' 'error line 100002: unended-line' 'cat cut | "$PROGRAM"'
 
 # This report is larger than a pipe holds, so its reader is gone before it's all written.
 awk 'BEGIN {
@@ -65,12 +70,12 @@ for redirect in '' '<'; do
   {
     printf 'load plane 800 2.5\npoint 2.4 500\npoint 2.6 500\npoint 2.6 1000\npoint 2.4 1000\n'
     head -c 60000000 /dev/zero | tr '\0' '\n'
-    printf 'load cargo 200 1.0'
+    printf 'load cargo 200 1.0\n'
   } > edited
   sh -c "\"\$PROGRAM\" $redirect edited; echo \$?" > out 2>&1 &
   sleep 0.2
   overwrite edited 15 4
-  overwrite edited $(($(wc -c < edited) - 3)) 3
+  overwrite edited $(($(wc -c < edited) - 4)) 3
   wait
   case $(tail -n 2 out | tr '\n' ' ') in
     'verdict outside 1 ' | 'error: unreadable 2 ') ;;
