@@ -294,6 +294,15 @@ test "the last line needs its LF whatever it holds" with scenarios {
   })
 }
 
+test "a lone CR doesn't hide a change in a comment" with scenarios {
+  whole = "{envelope_lines}load plane 800 2.5\nload bag 10 2.5 # hold\n# late\nchange bag 250 #\n"
+  with_tool(() => {
+    expect run_command("", input: whole.replace("\n", "\r\n")) == bag_too_heavy()
+    expect run_command("", input: "{issued_plan}# late\rchange bag 250\n")
+      == refused("error line 7: bad-comment")
+  })
+}
+
 const bad_inputs: List<(Text, Text)> = [
   ("\u{feff}point 0 0\n", "error line 1: unknown-record"),
   ("load a 1\n", "error line 1: missing-field"),
