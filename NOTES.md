@@ -28,6 +28,7 @@
 11. A plan without `change` lines gets exactly the answer that it got before there were changes,
     unless rule 12 refuses it.
 12. I never get a verdict on a plan that stops partway through a line.
+13. I never get a verdict on a plan where a lone CR hides text in a comment.
 
 ## Other rules
 - There's no `--help` or `--`. Like any other argument that starts with `-`, they give `usage`.

@@ -159,7 +159,15 @@ pub proof fn only_the_latest_mass_counts(lines: [[u8]]) {
   changes_are_written_in(lines)
 }
 
-// Rule 12. `main` claims this of any input that gets a verdict.
+// Rule 12. `read_flight` claims this of any input that gets a verdict.
 pub spec fn stops_between_lines(input: [u8]) -> Bool {
   input.size == 0 or input[input.size - 1] == '\n'
+}
+
+// Rule 13, which is claimed in the same way. An editor that ends a line at a CR shows the same
+// lines as the program reads.
+pub spec fn has_no_lone_cr(input: [u8]) -> Bool {
+  every at, byte in input {
+    if byte == '\r' { at + 1 < input.size and input[at + 1] == '\n' }
+  }
 }

@@ -151,6 +151,11 @@ fn read_flight(take reader: io.Reader) -> Flight {
     if succeeds and io.holds(old reader.name, input) { harms.stops_between_lines(input) }
   }
 
+  // Nor is there for one with a lone CR, which could hide text in a comment.
+  claim every input: List<u8> {
+    if succeeds and io.holds(old reader.name, input) { harms.has_no_lone_cr(input) }
+  }
+
   claim never uses files except [read_line]
   claim never uses Stdin except [read_line]
 

@@ -687,6 +687,28 @@ test "a plan that stops anywhere within a line is refused at that line" (seed: u
   })
 }
 
+test "a lone CR anywhere in a plan is refused at its line" (seed: u32) with scenarios {
+  var rng = random.new(seed)
+  plan = random_annotated_plan(edit rng)
+  with_tool(
+    () => for _ in 0..10 {
+      head = plan.first_bytes(rng.below(plan.size))
+      tail = plan.last_bytes(plan.size - head.size)
+      if tail.starts_with("\n") { continue }
+
+      ran = run_command("", input: "{head}\r{tail}")
+      place = "error line {head.count("\n") + 1}:"
+      if (head.cut_last('\n').1 else head).has('#') {
+        expect ran == refused("{place} bad-comment")
+      } else {
+        // Outside a comment, it's like any other byte that no field may hold.
+        expect ran.exit_code == 2 and ran.stderr.starts_with(place)
+        expect ran == run_command("", input: "{head}!{tail}")
+      }
+    }
+  )
+}
+
 fn expect_report_or_refusal(input: [u8]) {
   ran = run_command("", input: input)
   if ran.exit_code == 2 {
