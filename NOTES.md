@@ -26,7 +26,7 @@
    again.
 10. Every figure and state in the report comes from each load's and tank's latest mass.
 11. A plan without `change` lines gets exactly the answer that it got before there were changes,
-    unless rule 12 refuses it.
+    unless rule 12 or 13 refuses it.
 12. I never get a verdict on a plan that stops partway through a line.
 13. I never get a verdict on a plan where a lone CR hides text in a comment.
 

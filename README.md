@@ -18,6 +18,9 @@ refused with `unended-line`. That has two limits:
 - **So does text that's already joined to a comment.** If a plan ends in a comment with no LF, a
   line that's appended to it becomes part of that comment. Check a plan before you add to it.
 
+A line may also end with CR LF, but not with a CR alone, though some editors show that as a new
+line. A comment with such a CR in it is refused with `bad-comment`.
+
 ## Running it
 `wbcheck [FILE]` reads FILE, or standard input if there's none or it's `-`.
 
@@ -120,7 +123,8 @@ The input:
 - The arguments are judged before anything is read. The input is read once, and it's standard input
   only when no file is named (src/main.stet).
 - The input is cut into lines at each LF, and a verdict rests on every byte of it. There's none for
-  a plan that stops partway through a line (src/main.stet).
+  a plan that stops partway through a line, or that has a CR anywhere but just before an LF
+  (src/main.stet and src/harms.stet).
 - Each line is read as the spec says, and a number is exactly the value written (src/records.stet).
 - A plan is refused exactly when the spec says so. The fault that's found is the first in the spec's
   order, with the right line number (src/plan.stet and src/main.stet). Printing it is only tested.

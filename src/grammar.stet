@@ -29,6 +29,8 @@ pub spec fn entry(line: [u8]) -> Entry? fails LineProblem {
 }
 
 pub spec fn entry_before_lf(line: [u8]) -> Entry? fails LineProblem {
+  if has_bad_comment(line) { fail :bad_comment }
+
   fields = fields_of(content_of(line))
   keyword = fields.first() else return none
   size = record_size(keyword) else fail :unknown_record
@@ -56,6 +58,12 @@ pub spec fn entry_before_lf(line: [u8]) -> Entry? fails LineProblem {
   if keyword == "change" { return :change(name(fields[1]), mass(fields[2])) }
 
   :burn(name(fields[1]), mass(fields[2]))
+}
+
+// There's a CR after a `#`, and it isn't the one that's dropped.
+spec fn has_bad_comment(line: [u8]) -> Bool {
+  start = line.find('#') else return false
+  any at in start..line.size - 1 { line[at] == '\r' }
 }
 
 // One CR at the end is dropped, and `#` starts a comment.

@@ -171,3 +171,15 @@ pub spec fn has_no_lone_cr(input: [u8]) -> Bool {
     if byte == '\r' { at + 1 < input.size and input[at + 1] == '\n' }
   }
 }
+
+pub proof fn accepted_lines_are_intact(lines: [[u8]]) {
+  spec input = lines.flat_map(line => line)
+  claim if rules.after_lines(lines) succeeds {
+    stops_between_lines(input) and has_no_lone_cr(input)
+  }
+
+  if lines.last() is some(last) {
+    accepted_lines_are_intact(lines[..lines.size - 1])
+    a_lone_cr_is_refused(last)
+  }
+}

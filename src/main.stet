@@ -165,7 +165,6 @@ fn read_flight(take reader: io.Reader) -> Flight {
     invariant line_number == lines_read().size
       and rules.after_lines(lines_read()) == gathered.entries
     invariant reader.name == old reader.name and reader.end == system.no_limit
-    invariant harms.stops_between_lines(bytes_read())
     invariant every input: List<u8> {
       if io.holds(reader.name, input) {
         reader.position() <= input.size and bytes_read() == input[..reader.position()]
@@ -176,6 +175,7 @@ fn read_flight(take reader: io.Reader) -> Flight {
     gathered.add_line(line) catch problem { fail Failure.bad_line(line_number, problem) }
   }
 
+  proof harms.accepted_lines_are_intact(lines_read())
   gathered.finish() catch problem { fail Failure.bad_plan(problem) }
 }
 

@@ -325,6 +325,9 @@ const bad_inputs: List<(Text, Text)> = [
   ("{envelope_lines}load plane 800 2.5\nchange nobody -5\n", "error line 6: bad-number"),
   ("{aircraft}burn fwd 80\nchange fwd 79.9\nchange fwd 100\n", "error line 9: overdrawn"),
   ("{issued_plan}change bags 20\nchange bag 25", "error line 7: unknown-name"),
+  ("{issued_plan}change bags 20\n# late\rchange bag 250\n", "error line 7: unknown-name"),
+  ("{envelope_lines}load plane 800 2.5\nlod bag 10 2.5 # hold\r\r\n", "error line 6: bad-comment"),
+  ("# late\rchange bag 250\nchange bag 25", "error line 1: bad-comment"),
   ("", "error: missing-envelope"),
   ("point 0 0\npoint 1 1\n", "error: short-envelope"),
   ("point 0 0\npoint 2 2\npoint 2 0\npoint 0 2\nload a 1 1\n", "error: bad-envelope"),

@@ -16,6 +16,7 @@ pub type Record =
 
 pub table LineProblem | word: Str {
   unended_line        | "unended-line"
+  bad_comment         | "bad-comment"
   unknown_record      | "unknown-record"
   missing_field       | "missing-field"
   extra_field         | "extra-field"
@@ -69,7 +70,11 @@ fn parse(line: [u8]) -> Record? {
 
   claim if fails problem { grammar.entry_before_lf(line) fails problem }
 
-  (content, _) = (line.strip_suffix("\r") else line).cut('#')
+  (content, comment) = (line.strip_suffix("\r") else line).cut('#')
+
+  // Some editors show what follows a CR as a line of its own.
+  if comment is some(remark) and remark.has('\r') { fail LineProblem.bad_comment }
+
   prove content == grammar.content_of(line)
   match first_fields(content) {
     [] => none

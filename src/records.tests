@@ -10,10 +10,25 @@ test "each record is read in tenths and thousandths" {
 }
 
 test "blanks, a comment and one CR are ignored" {
-  expect parse(each("", " \t", "\r", "# point", " #\r\r")) is none
+  expect parse(each("", " \t", "\r", "# point", " #\r")) is none
   expect parse(each("\t burn \t a  1 ", "burn a 1#2", "burn a 1\r", "burn a 1 \r"))
     == :burn("a", 10)
   expect parse(concat(["burn a 1 #", [0xff, 0]])) == :burn("a", 10)
+}
+
+test "a comment may hold any byte but a CR" {
+  byte = u8(each(0..256))
+  line = concat(["burn a 1 #", [byte], "x"])
+  if byte == '\r' {
+    expect parse(line) fails :bad_comment
+  } else {
+    expect parse(line) == :burn("a", 10)
+  }
+}
+
+test "a CR in a comment is found before anything that's wrong with the fields" {
+  fields = each("", " ", "burn a 1", "lod bag 10 2.5 ", "burn", "burn ! 1", "burn a 1\r")
+  expect parse("{fields}{each("#\r\r", "#\r ", "# late\rchange a 1", "#\r#")}") fails :bad_comment
 }
 
 test "any other CR or control byte is part of a field" {

@@ -213,3 +213,26 @@ proof fn one_more_change(written: [Entry], changes: [Entry], name: [u8], mass: M
     }
   }
 }
+
+proof fn a_lone_cr_is_refused(line: [u8]) {
+  claim if grammar.entry(line) succeeds { has_no_lone_cr(line) }
+
+  // One that isn't in the comment is in a field, and no kind of field may hold it.
+  if line.size > 0 {
+    spec before_lf = line[..line.size - 1]
+    a_cr_is_in_a_field(grammar.content_of(before_lf))
+    no_field_holds_a_cr(before_lf)
+  }
+}
+
+proof fn a_cr_is_in_a_field(content: [u8]) {
+  claim if content.has('\r') {
+    any field in grammar.fields_of(content) { field.has('\r') }
+  }
+}
+
+proof fn no_field_holds_a_cr(line: [u8]) {
+  claim if grammar.entry_before_lf(line) succeeds {
+    every field in grammar.fields_of(grammar.content_of(line)) { not field.has('\r') }
+  }
+}
