@@ -79,6 +79,16 @@ The arm stays the same, a name's last change counts, and the report is for the l
 and burn lines keep their amounts. So a change that gives a tank less than the lines above it have
 drawn is `overdrawn`, and those lines have to be rewritten.
 
+An error is one line on standard error, with three exceptions, in which Stet's runtime won't or
+can't open FILE and first prints a line of its own:
+- FILE is a link that's being switched to another plan just as the check starts.
+- FILE is a relative name, and the working folder's path is over 4 KB.
+- No file descriptor is free, as after `ulimit -n 3`.
+
+Each still gives exit 2 and no report, and `error: unreadable` is the last line on standard error,
+so a script should read that one. The first two come from the check that the program reads only the
+file that you named, and `wbcheck < FILE` gets the report in both.
+
 Time grows with the fuel burned times the number of vertices. The longest flight allowed has 20
 million steps. It takes about 0.3 s with 4 vertices, and 2 s with 100 whose edges are short. Through
 a saw of 98 edges that each span the whole flight, it has taken from 8 s to 11 s in different runs.
@@ -162,5 +172,5 @@ the standard streams. Which files it may read is checked at run time (package.st
 - That the whole output agrees with a model that uses exact fractions, for plain plans and load
   sheets, also with the vertices reversed and rotated, or with changes put in anywhere (P6).
 - That the whole program ends on arbitrary or damaged input, with a report or one error line (P7).
-- Real files, pipes and closed streams, and very large inputs, by the scripts in test/. They check
-  the answers and not the time.
+- Real files, pipes and closed streams, the three errors that take two lines, and very large inputs,
+  by the scripts in test/. They check the answers and not the time.
