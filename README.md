@@ -68,7 +68,9 @@ It then prints:
     verdict outside
 
 A phase is `unchecked` if nothing applies to it. The main envelope judges every step from takeoff to
-landing, and never ramp, taxiing or zero-fuel.
+landing, and never ramp, taxiing or zero-fuel. **So ramp or zero-fuel with only a limit is judged on
+mass alone.** Its line can say `inside` beside a CG that nothing judged. To have that CG checked,
+give the phase `corner` lines.
 
 For a last-minute change, leave the plan as it was issued and write the new mass underneath:
 
@@ -78,6 +80,22 @@ For a last-minute change, leave the plan as it was issued and write the new mass
 The arm stays the same, a name's last change counts, and the report is for the latest masses. Taxi
 and burn lines keep their amounts. So a change that gives a tank less than the lines above it have
 drawn is `overdrawn`, and those lines have to be rewritten.
+
+**Fuel that's left at landing isn't followed, so it acts as ballast.** The check stops at the last
+`burn`, and a flight that's `inside` may leave the envelope if it burns more. That goes for fuel
+that a change adds, too. With the four `point` lines above, this plan is `outside` without its
+change, and `inside` with it:
+
+    load plane 800 2.5
+    load bag 50 4.5
+    tank t 100 1.8
+    burn t 100
+    change t 150
+
+To check the fuel that's left, copy the plan and end the copy with further `burn` lines, in the
+order that the tanks would be used. Here `burn t 50` gives `excursion 131.3 150.0 868.7 2.600`, so
+burning 31.3 more than planned goes outside. Check the plan itself as well, since the copy lands
+lighter, and may pass a landing limit or envelope that the plan breaks.
 
 An error is one line on standard error, with three exceptions, in which Stet's runtime won't or
 can't open FILE and first prints a line of its own:

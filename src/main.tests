@@ -231,6 +231,37 @@ test "a later burn may use the fuel that a change adds" with scenarios {
   })
 }
 
+test "fuel that's left at landing is followed only if further burn lines take it" with scenarios {
+  issued = "{envelope_lines}load plane 800 2.5\nload bag 50 4.5\ntank t 100 1.8\nburn t 100\n"
+  with_tool(() => {
+    expect run_command("", input: issued).exit_code == 1
+    expect run_command("", input: "{issued}change t 150\n")
+      == printed(0, ["takeoff 1000.0 2.495 inside", "landing 900.0 2.572 inside", "verdict inside"])
+    expect run_command("", input: "{issued}change t 150\nburn t 50\n") == printed(1, [
+      "takeoff 1000.0 2.495 inside",
+      "landing 850.0 2.618 outside",
+      "excursion 131.3 150.0 868.7 2.600",
+      "verdict outside",
+    ])
+  })
+}
+
+test "ramp or zero-fuel with only a limit is judged on mass alone" with scenarios {
+  input = "{envelope_lines}load plane 800 2.5\nload bag 50 4.5\ntank t 150 1.8\nburn t 100\n"
+    + "tank tail 100 4.5\ntaxi tail 100\nlimit ramp 1100\nlimit zero-fuel 900\n"
+  with_tool(() => {
+    expect run_command("", input: input) == printed(0, [
+      "ramp 1100.0 2.677 inside",
+      "takeoff 1000.0 2.495 inside",
+      "landing 900.0 2.572 inside",
+      "zero-fuel 850.0 2.618 inside",
+      "limit ramp 1100.0 0.0 inside",
+      "limit zero-fuel 900.0 50.0 inside",
+      "verdict inside",
+    ])
+  })
+}
+
 test "changes bring a load sheet within its limits" with scenarios {
   input = "{envelope_lines}load plane 800 2.5\nload pax 80 2.5\ntank main 140 2\n"
     + "taxi main 5\nburn main 70\nlimit ramp 1005\nlimit zero-fuel 870\n"
