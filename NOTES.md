@@ -1,11 +1,7 @@
 # Notes
 
 ## Open questions
-- Is `overdrawn` right for a change that gives a tank less than earlier taxi and burn lines took?
-  The ticket allows any new mass and keeps those lines' amounts, but together that would clear a
-  flight on fuel that isn't aboard, against rule 4. So the change's own line is refused. Lines are
-  judged as they come, so it's refused even if a later change would put the fuel back. A crew whose
-  fuel slip is below the planned burn has to rewrite the burn lines.
+None.
 
 ## Rules that must always hold
 1. I'm never told "inside" if the aircraft leaves the main envelope at any step, even by less than

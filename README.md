@@ -79,7 +79,8 @@ For a last-minute change, leave the plan as it was issued and write the new mass
 
 The arm stays the same, a name's last change counts, and the report is for the latest masses. Taxi
 and burn lines keep their amounts. So a change that gives a tank less than the lines above it have
-drawn is `overdrawn`, and those lines have to be rewritten.
+drawn is `overdrawn`, even if a later change would put the fuel back. Rewrite the change or those
+lines.
 
 **Fuel that's left at landing isn't followed, so it acts as ballast.** The check stops at the last
 `burn`, and a flight that's `inside` may leave the envelope if it burns more. That goes for fuel

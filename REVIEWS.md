@@ -1,4 +1,6 @@
 # Reviews
+Each review describes the program as it was then. The owner has since ruled on the bug and on cases
+1 to 8, and SPEC.md and README.md say what holds today.
 
 ## 2027-01-06, after last-minute changes
 **No bug found.**
