@@ -1,5 +1,5 @@
-// What must never happen to someone who relies on a report (NOTES.md's rules), in terms of what
-// they wrote. None of this runs.
+// What must never happen to someone who relies on a report, in terms of what they wrote. The names
+// in quotes are those of NOTES.md's rules. None of this runs.
 import ./flight { Findings, Flight }
 import ./fuel
 import ./grammar { Entry }
@@ -46,7 +46,8 @@ spec fn moment_in(entries: [Entry], phase: Phase) -> Int {
   }
 }
 
-// Rule 7. `main` claims that exit 0 comes only with such a flight, and that it keeps its bounds.
+// "The verdict is right", for the phases. `main` claims that exit 0 comes only with such a flight,
+// and that it keeps its bounds.
 pub proof fn no_bound_is_forgotten(lines: [[u8]], entries: [Entry], flight: Flight) {
   require rules.after_lines(lines) == entries and rules.describe(entries, flight)
   claim if flight.keeps_bounds() { breaks_no_bound(entries) }
@@ -65,7 +66,8 @@ pub proof fn no_bound_is_forgotten(lines: [[u8]], entries: [Entry], flight: Flig
   }
 }
 
-// Rules 4 and 9: what's taxied and burned from a tank never adds up to more than its latest mass.
+// "Fuel is used only once": what's taxied and burned from a tank never adds up to more than its
+// latest mass.
 pub proof fn no_fuel_is_used_twice(lines: [[u8]], tank: [u8]) {
   claim if rules.after_lines(lines) returns entries {
     held = if rules.named(entries, tank) is some(:tank(_, mass, _)) { mass } else { 0 }
@@ -97,8 +99,8 @@ spec fn is_part_of(entry: Entry, bound: Bound) -> Bool {
   }
 }
 
-// Rule 8. `bounded` is the flight of these records, and `plain` is theirs without one bound,
-// wherever its lines stand.
+// "A bound only tightens". `bounded` is the flight of these records, and `plain` is theirs without
+// one bound, wherever its lines stand.
 pub proof fn a_bound_only_tightens(
   entries: [Entry],
   bound: Bound,
@@ -149,8 +151,8 @@ spec fn rewritten(written: [Entry], changes: [Entry]) -> [Entry] {
   }
 }
 
-// Rule 10. `main` claims that the whole report, and `no-mass` or `too-heavy`, come from these
-// entries alone, so a mass that was replaced can't show anywhere.
+// "The figures are exact and up to date". `main` claims that the whole report, and `no-mass` or
+// `too-heavy`, come from these entries alone, so a mass that was replaced can't show anywhere.
 pub proof fn only_the_latest_mass_counts(lines: [[u8]]) {
   claim if rules.after_lines(lines) returns entries {
     as_written(lines) returns written and entries == rewritten(written, written)
@@ -159,13 +161,14 @@ pub proof fn only_the_latest_mass_counts(lines: [[u8]]) {
   changes_are_written_in(lines)
 }
 
-// Rule 12. `read_flight` claims this of any input that gets a verdict.
+// "A cut or hidden line gets no verdict", for a cut line. `read_flight` claims this of any input
+// that gets a verdict.
 pub spec fn stops_between_lines(input: [u8]) -> Bool {
   input.size == 0 or input[input.size - 1] == '\n'
 }
 
-// Rule 13, which is claimed in the same way. An editor that ends a line at a CR shows the same
-// lines as the program reads.
+// The same rule for a hidden line, which is claimed in the same way. An editor that ends a line at
+// a CR shows the same lines as the program reads.
 pub spec fn has_no_lone_cr(input: [u8]) -> Bool {
   every at, byte in input {
     if byte == '\r' { at + 1 < input.size and input[at + 1] == '\n' }
