@@ -12,16 +12,9 @@ fn printed(exit_code: u8, lines: [Str]) -> CommandResult {
 
 fn refused(line: Str) -> CommandResult { CommandResult { exit_code: 2, stderr: "{line}\n" } }
 
-const aircraft = """
-  point 2.4 500
-  point 2.6 500
-  point 2.6 1000
-  point 2.4 1000
-  load plane 800 2.5 # empty
-  tank fwd 100 1.5
-  tank aft 100 3.5
+const envelope_lines = "point 2.4 500\npoint 2.6 500\npoint 2.6 1000\npoint 2.4 1000\n"
 
-  """
+const aircraft = "{envelope_lines}load plane 800 2.5 # empty\ntank fwd 100 1.5\ntank aft 100 3.5\n"
 
 test "an excursion between a takeoff and a landing that are inside" with scenarios {
   with_tool(() => {
@@ -316,6 +309,12 @@ test "a plan isn't cleared while its last comment would swallow an added line" w
   })
 }
 
+fn expect_refusal_by_pipe_and_file(input: Str, error_line: Str) {
+  expect run_command("", input: input) == refused(error_line)
+  write_file("a.txt", input)
+  expect run_command("a.txt") == refused(error_line)
+}
+
 test "the last line needs its LF whatever it holds" with scenarios {
   last_line = each(" ", "\t", "\r", "#", "nonsense", "change bag 25\r", "late # bag\rchange bag 25")
   with_tool(() => {
@@ -403,8 +402,6 @@ test "output that can't be written" with scenarios {
     expect process.stderr() == "error: unwritable\n"
   })
 }
-
-const envelope_lines = "point 2.4 500\npoint 2.6 500\npoint 2.6 1000\npoint 2.4 1000\n"
 
 // The remarks make a plan too long for one read.
 fn long_plan(first_line: Str, last_line: Str) -> Text {
@@ -508,19 +505,22 @@ fn random_case(edit rng: random.Rng) -> Case {
   case
 }
 
+fn model_result(case: Case) -> CommandResult {
+  stdout = case.output()
+  CommandResult { exit_code: if stdout.ends_with("verdict inside\n") { 0 } else { 1 }, stdout }
+}
+
 test "P6: output agrees with the model, with the vertices reversed or rotated too" (seed: u32)
     with scenarios {
   var rng = random.new(seed)
   cases = List.filled_by(5, _ => random_case(edit rng))
   with_tool(
     () => for case in cases {
-      stdout = case.output()
-      exit_code: u8 = if stdout.ends_with("verdict inside\n") { 0 } else { 1 }
+      expected = model_result(case)
       turn = seed % case.corners.size
       rotated = case.corners[turn..] + case.corners[..turn]
       for corners in [case.corners, case.corners.reversed(), rotated] {
-        expect run_command("", input: Case { ..case, corners }.input())
-          == CommandResult { exit_code, stdout }
+        expect run_command("", input: Case { ..case, corners }.input()) == expected
       }
     }
   )
@@ -571,8 +571,7 @@ test "P6: a load sheet agrees with the model, with its corners reversed or rotat
   cases = List.filled_by(5, _ => random_sheet(edit rng))
   with_tool(
     () => for case in cases {
-      stdout = case.output()
-      exit_code: u8 = if stdout.ends_with("verdict inside\n") { 0 } else { 1 }
+      expected = model_result(case)
       var reversed = copy case, rotated = copy case
       for edit asked in reversed.demands { asked.corners.reverse() }
       for edit asked in rotated.demands {
@@ -581,7 +580,7 @@ test "P6: a load sheet agrees with the model, with its corners reversed or rotat
       }
 
       for variant in [case, reversed, rotated] {
-        expect run_command("", input: variant.input()) == CommandResult { exit_code, stdout }
+        expect run_command("", input: variant.input()) == expected
       }
     }
   )
@@ -621,9 +620,7 @@ test "P6: a plan with changes anywhere agrees with the model, and so do its erro
       if case.take_changes(lines) is some(error_line) {
         expect ran == refused(error_line)
       } else {
-        stdout = case.output()
-        exit_code: u8 = if stdout.ends_with("verdict inside\n") { 0 } else { 1 }
-        expect ran == CommandResult { exit_code, stdout }
+        expect ran == model_result(case)
       }
     }
   )
@@ -702,12 +699,6 @@ fn random_annotated_plan(edit rng: random.Rng) -> Text {
   plan
 }
 
-fn expect_refusal_by_pipe_and_file(input: Str, error_line: Str) {
-  expect run_command("", input: input) == refused(error_line)
-  write_file("a.txt", input)
-  expect run_command("a.txt") == refused(error_line)
-}
-
 test "a plan that stops anywhere within a line is refused at that line" (seed: u32) with scenarios {
   var rng = random.new(seed)
   plan = random_annotated_plan(edit rng)
@@ -761,6 +752,8 @@ test "P7: any bytes get a report or one error line" (input: List<u8>) with scena
   })
 }
 
+// Cuts a plan short at one place, and changes the byte there. Each kind of plan has its own test,
+// since one test of all three is given only about a third as many runs for each.
 fn expect_damage_is_handled(valid: Str, position: u16, byte: u8) {
   at = position % valid.size
   expect_report_or_refusal(valid.bytes[..at])
@@ -770,19 +763,21 @@ fn expect_damage_is_handled(valid: Str, position: u16, byte: u8) {
   }
 }
 
-test "P7: so does a valid input with one byte changed, or cut short" (position: u16, byte: u8)
+test "P7: a damaged plain plan gets a report or one error line" (position: u16, byte: u8)
     with scenarios {
   valid = "{aircraft}load tail 0.5 -1.125\r\nburn fwd 10\nburn aft 9.9\n"
   with_tool(() => expect_damage_is_handled(valid, position, byte))
 }
 
-test "P7: and so does a load sheet" (position: u16, byte: u8) with scenarios {
+test "P7: a damaged load sheet gets a report or one error line" (position: u16, byte: u8)
+    with scenarios {
   valid = "{aircraft}taxi fwd 0.5\nburn fwd 10\nlimit zero-fuel 800\n"
     + "corner ramp 2 0\ncorner ramp 3 0\ncorner ramp 2.5 1000\n"
   with_tool(() => expect_damage_is_handled(valid, position, byte))
 }
 
-test "P7: and a plan with changes" (position: u16, byte: u8) with scenarios {
+test "P7: a damaged plan with changes gets a report or one error line" (position: u16, byte: u8)
+    with scenarios {
   valid = "{aircraft}taxi fwd 5\nburn fwd 10\nchange fwd 15\nchange plane 790.5\nchange aft 0\n"
   with_tool(() => expect_damage_is_handled(valid, position, byte))
 }
