@@ -2,7 +2,7 @@
 import random
 import sim
 import server/scenarios { CommandResult, run_command, start_command, write_file }
-import ./model { Case, Demand, Point }
+import ./model { Case, Demand, Item, Vertex }
 
 fn with_tool(scene: fn()) { scenarios.run(main, autostart: false, scene) }
 
@@ -449,19 +449,19 @@ test "a line that's finished during the read makes the file unreadable" with sce
 
 // Returns a jagged outline, with arms from -6 to 6 and masses from 0 to 40. Its two sides never
 // meet, so it's always valid. On so small a grid, steps often fall exactly on an edge.
-fn random_corners(edit rng: random.Rng) -> List<Point> {
+fn random_outline(edit rng: random.Rng) -> List<Vertex> {
   is_upright = rng.below(2) == 0
   (length, max_gap) = if is_upright { (40, 10) } else { (12, 3) }
-  var near = List<Point>(), far = List<Point>(), along = rng.below(3)
+  var near = List<Vertex>(), far = List<Vertex>(), along = rng.below(3)
   while along <= length {
     if is_upright {
       middle = rng.below(5) - 2
-      near.push(Point { arm: middle - rng.below(5), mass: along })
-      far.push(Point { arm: middle + 1 + rng.below(4), mass: along })
+      near.push(Vertex { arm: middle - rng.below(5), mass: along })
+      far.push(Vertex { arm: middle + 1 + rng.below(4), mass: along })
     } else {
       low = rng.below(20)
-      near.push(Point { arm: along - 6, mass: low })
-      far.push(Point { arm: along - 6, mass: low + 1 + rng.below(21) })
+      near.push(Vertex { arm: along - 6, mass: low })
+      far.push(Vertex { arm: along - 6, mass: low + 1 + rng.below(21) })
     }
 
     along += 1 + rng.below(max_gap)
@@ -475,23 +475,20 @@ fn random_case(edit rng: random.Rng) -> Case {
   arm_scale = [1, 1000, 12_500_000][rng.below(3)]
   mass_scale = [1, 1, 3, 450_000][rng.below(4)]
 
-  var case = Case { corners: [], loads: [], tanks: [], burns: [] }
-  for corner in random_corners(edit rng) {
-    case.corners.push(Point { arm: corner.arm * arm_scale, mass: corner.mass * mass_scale })
+  var case = Case { points: [], loads: [], tanks: [], burns: [] }
+  for vertex in random_outline(edit rng) {
+    case.points.push(Vertex { arm: vertex.arm * arm_scale, mass: vertex.mass * mass_scale })
   }
 
   for _ in 0..1 + rng.below(2) {
-    case.loads.push(Point {
+    case.loads.push(Item {
       arm: (rng.below(9) - 4) * arm_scale,
       mass: (1 + rng.below(4)) * mass_scale,
     })
   }
 
   for _ in 0..1 + rng.below(3) {
-    case.tanks.push(Point {
-      arm: (rng.below(17) - 8) * arm_scale,
-      mass: rng.below(13) * mass_scale,
-    })
+    case.tanks.push(Item { arm: (rng.below(17) - 8) * arm_scale, mass: rng.below(13) * mass_scale })
   }
 
   var remaining = case.tanks.map(tank => tank.mass)
@@ -517,18 +514,18 @@ test "P6: output agrees with the model, with the vertices reversed or rotated to
   with_tool(
     () => for case in cases {
       expected = model_result(case)
-      turn = seed % case.corners.size
-      rotated = case.corners[turn..] + case.corners[..turn]
-      for corners in [case.corners, case.corners.reversed(), rotated] {
-        expect run_command("", input: Case { ..case, corners }.input()) == expected
+      turn = seed % case.points.size
+      rotated = case.points[turn..] + case.points[..turn]
+      for points in [case.points, case.points.reversed(), rotated] {
+        expect run_command("", input: Case { ..case, points }.input()) == expected
       }
     }
   )
 }
 
 // Returns a rectangle that holds every state of any case.
-fn widest_corners() -> List<Point> {
-  [(-1, 0), (1, 0), (1, 1), (-1, 1)].map(((side, top)) => Point {
+fn widest_outline() -> List<Vertex> {
+  [(-1, 0), (1, 0), (1, 1), (-1, 1)].map(((side, top)) => Vertex {
     arm: side * 100_000_000,
     mass: top * 20_000_000,
   })
@@ -536,11 +533,11 @@ fn widest_corners() -> List<Point> {
 
 fn random_sheet(edit rng: random.Rng) -> Case {
   var case = random_case(edit rng)
-  arm_scale = max(1, (case.corners.map(corner => corner.arm.abs()).max() else 0) / 6)
-  mass_scale = max(1, (case.corners.map(corner => corner.mass).max() else 0) / 40)
+  arm_scale = max(1, (case.points.map(vertex => vertex.arm.abs()).max() else 0) / 6)
+  mass_scale = max(1, (case.points.map(vertex => vertex.mass).max() else 0) / 40)
 
   // Few random flights stay inside, and only those show what a phase does to the verdict.
-  if rng.below(2) == 0 { case.corners = widest_corners() }
+  if rng.below(2) == 0 { case.points = widest_outline() }
 
   var spare = case.tanks.map(tank => tank.mass)
   for (tank, amount) in case.burns { spare[tank] -= amount }
@@ -557,8 +554,8 @@ fn random_sheet(edit rng: random.Rng) -> Case {
     }
 
     if rng.below(3) == 0 {
-      case.demands[phase].corners = random_corners(edit rng)
-        .map(corner => Point { arm: corner.arm * arm_scale, mass: corner.mass * mass_scale })
+      case.demands[phase].corners = random_outline(edit rng)
+        .map(vertex => Vertex { arm: vertex.arm * arm_scale, mass: vertex.mass * mass_scale })
     }
   }
 

@@ -13,27 +13,30 @@ fn Fraction.plus(self, n: Int) -> Fraction { fraction(@top + n * @bottom, @botto
 fn Fraction.exceeds(self, other: Fraction) -> Bool { @top * other.bottom > other.top * @bottom }
 
 // Masses are in tenths, and arms in thousandths.
-pub data Point { arm: Int, mass: Int }
+pub data Vertex { arm: Int, mass: Int }
+
+// A load or a tank.
+pub data Item { arm: Int, mass: Int }
 
 const phase_names: List<Text> = ["ramp", "takeoff", "landing", "zero-fuel"]
 
-pub data Demand { limit: Int? = none, corners: List<Point> = [] }
+pub data Demand { limit: Int? = none, corners: List<Vertex> = [] }
 
-// `burns` and `taxis` have a tank's position in `tanks`, and an amount. `demands` has one item for
-// each phase.
+// `points` is the main envelope. `burns` and `taxis` have a tank's position in `tanks`, and an
+// amount. `demands` has each phase's limit and corners.
 pub data Case {
-  corners: List<Point>,
-  loads: List<Point>,
-  tanks: List<Point>,
+  points: List<Vertex>,
+  loads: List<Item>,
+  tanks: List<Item>,
   burns: List<(Int, Int)>,
   taxis: List<(Int, Int)> = [],
   demands: List<Demand> = List.filled(4, Demand {}),
 }
 
-fn is_inside(corners: [Point], cg: Fraction, mass: Int) -> Bool {
+fn is_inside(outline: [Vertex], cg: Fraction, mass: Int) -> Bool {
   var count = 0
-  for i, a in corners {
-    b = corners[(i + 1) % corners.size]
+  for i, a in outline {
+    b = outline[(i + 1) % outline.size]
     if a.mass == b.mass {
       (left, right) = (fraction(min(a.arm, b.arm), 1), fraction(max(a.arm, b.arm), 1))
       if mass == a.mass and not left.exceeds(cg) and not cg.exceeds(right) { return true }
@@ -56,11 +59,11 @@ fn decimal(units: Int, places: Int) -> Text {
 
 data Step { text: Text, is_inside: Bool }
 
-fn weigh(corners: [Point], aboard: [Point]) -> Step {
+fn weigh(outline: [Vertex], aboard: [Item]) -> Step {
   mass = aboard.sum(item => item.mass)
   cg = fraction(aboard.sum(item => item.mass * item.arm), mass)
   rounded = Int(cg.top.sign() * ((2 * cg.top.abs() + cg.bottom) / (2 * cg.bottom)))
-  Step { text: "{decimal(mass, 1)} {decimal(rounded, 3)}", is_inside: is_inside(corners, cg, mass) }
+  Step { text: "{decimal(mass, 1)} {decimal(rounded, 3)}", is_inside: is_inside(outline, cg, mass) }
 }
 
 fn word(is_in: Bool) -> Str {
@@ -72,7 +75,7 @@ fn Case.is_load_sheet(self) -> Bool {
 }
 
 // What's aboard at the ramp, at takeoff, at landing and with no fuel.
-pub fn Case.phases(self) -> List<List<Point>> {
+pub fn Case.phases(self) -> List<List<Item>> {
   var taxied = copy @tanks
   for (tank, amount) in @taxis { taxied[tank].mass -= amount }
 
@@ -86,7 +89,7 @@ fn Case.sheet_lines(self) -> (Text, Text) {
   var phase_lines = "", limit_lines = "", envelope_lines = ""
   for i, aboard in @phases() {
     name = phase_names[i]
-    main = weigh(@corners, aboard)
+    main = weigh(@points, aboard)
     var answers = List<Bool>()
     if name == "takeoff" or name == "landing" { answers.push(main.is_inside) }
 
@@ -114,11 +117,11 @@ pub fn Case.output(self) -> Text {
   var tanks = copy @tanks
   for (tank, amount) in @taxis { tanks[tank].mass -= amount }
 
-  var steps: List<Step> = [weigh(@corners, @loads + tanks)]
+  var steps: List<Step> = [weigh(@points, @loads + tanks)]
   for (tank, amount) in @burns {
     for _ in 0..amount {
       tanks[tank].mass -= 1
-      steps.push(weigh(@corners, @loads + tanks))
+      steps.push(weigh(@points, @loads + tanks))
     }
   }
 
@@ -145,8 +148,8 @@ pub fn Case.input(self) -> Text {
     input.add("tank t{i} {decimal(tank.mass, 1)} {decimal(tank.arm, 3)}\n")
   }
 
-  for corner in @corners {
-    input.add("point {decimal(corner.arm, 3)} {decimal(corner.mass, 1)}\n")
+  for point in @points {
+    input.add("point {decimal(point.arm, 3)} {decimal(point.mass, 1)}\n")
   }
 
   // The taxi lines are mixed with the burns, and each phase's corners with the others'.
