@@ -16,13 +16,22 @@ const bad_inputs: List<(Text, Text)> = [
   ("\n\r\nload a 1 1 1\nnonsense", "error line 3: extra-field"),
   ("load a! 1 1\n", "error line 1: bad-name"),
   ("limit cruise 1\n", "error line 1: bad-phase"),
+  ("{envelope_lines}corner cruise 100000.001 x\n", "error line 5: bad-phase"),
   ("# note\nload a 1.25 2\n", "error line 2: bad-number"),
   ("load a 1 2\r\r\n", "error line 1: bad-number"),
   ("point 0 2000000.1\n", "error line 1: range"),
   ("point 0 0\n".repeat(101), "error line 101: too-many-points"),
   ("load a 1 1\ntank a 1 1\n", "error line 2: duplicate-name"),
+  (
+    "{envelope_lines}load bag 10 2.5\nchange bag 0\ntank bag 10 2.5\n",
+    "error line 7: duplicate-name",
+  ),
   ("limit landing 900\nlimit takeoff 900\nlimit landing 900\n", "error line 3: duplicate-limit"),
   ("load a 1 1\nburn a 1\n", "error line 2: unknown-tank"),
+  (
+    "{envelope_lines}load plane 800 2.5\ntank Plane 100 2.5\ntaxi plane 0\n",
+    "error line 7: unknown-tank",
+  ),
   ("tank t 10 1\nburn t 6\nburn t 4.1\n", "error line 3: overdrawn"),
   ("tank t 10 1\nburn t 6\ntaxi t 4\ntaxi t 0.1\n", "error line 4: overdrawn"),
   (
@@ -31,6 +40,11 @@ const bad_inputs: List<(Text, Text)> = [
   ),
   ("{envelope_lines}load plane 800 2.5\nchange nobody -5\n", "error line 6: bad-number"),
   ("{aircraft}burn fwd 80\nchange fwd 79.9\nchange fwd 100\n", "error line 9: overdrawn"),
+  (
+    "{envelope_lines}load plane 800 2.5\ntank t 150 3\ntaxi t 20\nburn t 80\n"
+      + "change t 99.9\nchange t 150\n",
+    "error line 9: overdrawn",
+  ),
   ("{issued_plan}change bags 20\nchange bag 25", "error line 7: unknown-name"),
   ("{issued_plan}change bags 20\n# late\rchange bag 250\n", "error line 7: unknown-name"),
   ("{envelope_lines}load plane 800 2.5\nlod bag 10 2.5 # hold\r\r\n", "error line 6: bad-comment"),
@@ -50,6 +64,7 @@ const bad_inputs: List<(Text, Text)> = [
     "error: no-mass",
   ),
   ("{aircraft}load cargo 1999000.1 0\n", "error: too-heavy"),
+  ("{envelope_lines}load plane 1999900 2.5\ntank t 100.1 2.5\ntaxi t 10\n", "error: too-heavy"),
 ]
 
 test "bad input gets one error line and no report" with scenarios {

@@ -56,6 +56,20 @@ test "a flight that enters by the tip of a notch" with scenarios {
   })
 }
 
+test "a flight may leave by both sides in turn, and each stretch is reported" with scenarios {
+  input = "{envelope_lines}load plane 0800.0 2.5\n\ttank\tfwd  100 0.5\ntank aft 100 4.5\n"
+    + "burn fwd 50\nburn fwd 0\nburn aft 100\nburn fwd 50\n"
+  with_tool(() => {
+    expect run_command("", input: input) == printed(1, [
+      "takeoff 1000.0 2.500 inside",
+      "landing 800.0 2.500 inside",
+      "excursion 47.7 52.6 952.3 2.600",
+      "excursion 142.9 157.8 857.1 2.400",
+      "verdict outside",
+    ])
+  })
+}
+
 test "taxi fuel is gone before takeoff, wherever its lines stand" with scenarios {
   input = "{envelope_lines}load plane 800 2.5\ntank fwd 110 1.5\ntank aft 105 3.5\n"
     + "burn fwd 100\ntaxi aft 5\nburn aft 100\ntaxi fwd 10\n"
@@ -254,6 +268,22 @@ test "changes bring a load sheet within its limits" with scenarios {
       "limit ramp 1005.0 10.0 inside",
       "limit zero-fuel 870.0 0.0 inside",
       "verdict inside",
+    ])
+  })
+}
+
+test "a tank that's changed to just what it gives up is judged so at the ramp" with scenarios {
+  input = "{envelope_lines}load plane 800 2.5\ntank t 150 3\ntaxi t 20\nburn t 80\n"
+    + "corner ramp 2.4 500\ncorner ramp 2.55 500\ncorner ramp 2.55 1000\ncorner ramp 2.4 1000\n"
+    + "change t 100\n"
+  with_tool(() => {
+    expect run_command("", input: input) == printed(1, [
+      "ramp 900.0 2.556 outside",
+      "takeoff 880.0 2.545 inside",
+      "landing 800.0 2.500 inside",
+      "zero-fuel 800.0 2.500 unchecked",
+      "envelope ramp outside",
+      "verdict outside",
     ])
   })
 }
