@@ -132,7 +132,7 @@ pub fn Plan.add_line(edit self, line: [u8]) {
   claim terminates
   claim never panics
 
-  record = records.parse_line(line) else return
+  record = records.parse_with_lf(line) else return
   @add_record(record)
 }
 

@@ -51,18 +51,17 @@ pub spec fn Record.entry(self) -> Entry {
 }
 
 // The line comes as it is in the input, with any LF. Returns none if it has no fields.
-pub fn parse_line(line: [u8]) -> Record? {
+pub fn parse_with_lf(line: [u8]) -> Record? {
   claim if succeeds {
     grammar.entry(line) == if result is some(record) { some(record.entry()) } else { none }
   }
 
   claim if fails problem { grammar.entry(line) fails problem }
 
-  parse(line.strip_suffix("\n") else fail LineProblem.unended_line)
+  parse_before_lf(line.strip_suffix("\n") else fail LineProblem.unended_line)
 }
 
-// The line comes without its LF.
-fn parse(line: [u8]) -> Record? {
+fn parse_before_lf(line: [u8]) -> Record? {
   claim if succeeds {
     grammar.entry_before_lf(line)
       == if result is some(record) { some(record.entry()) } else { none }
