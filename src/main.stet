@@ -94,6 +94,7 @@ fn read_input(path: Path?) -> Flight {
     is_first_fault(failure) or (failure is :unreadable and is_file_at_fault())
   }
 
+  claim read_flight.calls.size <= 1
   claim before io.open(opened) { path == some(opened) }
   claim before io.open_stdin { path is none }
   claim before io.stdin { path is none }
@@ -156,8 +157,10 @@ fn read_flight(take reader: io.Reader) -> Flight {
     if succeeds and io.holds(old reader.name, input) { harms.has_no_lone_cr(input) }
   }
 
-  claim never uses files except [read_line]
-  claim never uses Stdin except [read_line]
+  // Nothing else reads while the lines are read. These name the library's call, since excepting
+  // `read_line` would let it do anything.
+  claim never uses files except [io.Reader.fill]
+  claim never uses Stdin except [io.Reader.fill]
 
   var gathered = Plan.new(), line_number = 0
 
@@ -255,7 +258,11 @@ fn main() -> u8 uses Env.args, files.read, Stdin, Stdout, Log {
 
   // The arguments are always judged, and the input is the one that they name.
   claim before read_input(path) { last input_path returned named and named == path }
+
+  // The input is read once, and nothing else is read.
   claim read_input.calls.size <= 1
+  claim never uses files except [read_input]
+  claim never uses Stdin except [read_input]
 
   // Exit 0 or 1 comes with the whole, right report on the input, and 0 means that no step and
   // no phase is outside.
