@@ -1,15 +1,15 @@
 // Checks every step of a flight against its main envelope, and gives the verdict (R6, R9, R10).
 import ./envelope { meets_r8 }
-import ./fuel { Burn, Takeoff, Tracker }
+import ./fuel { Burn, Tracker }
 import ./polygon { Vertex }
 import ./runs { Run }
 import ./sheet { Phase, Sheet, Weighing }
-import ./units { Mass, State }
+import ./units { Mass, State, StateInRange }
 
 // The steps run from 0 to last_step, which is the total burn.
 pub type Flight {
   pub readonly envelope: List<Vertex>,
-  pub readonly takeoff: Takeoff,
+  pub readonly takeoff: StateInRange,
   pub readonly burns: List<Burn>,
   pub readonly last_step: Mass,
   pub readonly sheet: Sheet?,  // This is none unless the plan is a load sheet.
@@ -20,7 +20,7 @@ pub type Flight {
 
 pub fn Flight.new(
   take envelope: List<Vertex>,
-  takeoff: Takeoff,
+  takeoff: StateInRange,
   take burns: List<Burn>,
   take sheet: Sheet? = none,
 ) -> Flight {

@@ -7,7 +7,7 @@ fn check_example(take burns: List<Burn>) -> Findings {
     Vertex { arm: 2400, mass: 10_000 },
   ]
 
-  Flight.new(envelope, Takeoff { mass: 10_000, moment: 25_000_000 }, burns).check()
+  Flight.new(envelope, State { mass: 10_000, moment: 25_000_000 }, burns).check()
 }
 
 test "an excursion is found between a takeoff and a landing that are both inside" {

@@ -1,13 +1,8 @@
 // Draws fuel from a tank, and follows mass and moment as the burns go by (R5, R6).
-import ./units { Arm, Mass, State, max_arm, max_mass }
+import ./units { Arm, Mass, State, StateInRange, max_arm }
 
 pub data Burn { amount: Mass, arm: Arm }
 pub data Draw { is_allowed: Bool, remaining: Size }
-
-pub const max_moment = max_mass * max_arm
-
-pub type TakeoffMoment = Int where -max_moment <= it <= max_moment
-pub data Takeoff { mass: Mass, moment: TakeoffMoment }
 
 // P4.
 pub fn draw(remaining: Size, amount: Size) -> Draw {
@@ -28,7 +23,7 @@ pub spec fn burned_moment(burns: [Burn], step: Int) -> Int {
 }
 
 // P2.
-pub fn state_at(takeoff: Takeoff, burns: [Burn], step: Mass) -> State {
+pub fn state_at(takeoff: StateInRange, burns: [Burn], step: Mass) -> State {
   proved require step <= total(burns)
   claim result.mass == takeoff.mass - step
   claim result.moment == takeoff.moment - burned_moment(burns, step)
@@ -39,7 +34,7 @@ pub fn state_at(takeoff: Takeoff, burns: [Burn], step: Mass) -> State {
 
 // Gives the states at a rising series of steps, and passes each burn only once.
 pub type Tracker {
-  pub readonly takeoff: Takeoff,
+  pub readonly takeoff: StateInRange,
   pub readonly burns: [Burn],
   pub readonly step: Mass = 0,
   passed: Size = 0,  // This many burns are behind the tracker.
@@ -51,7 +46,7 @@ pub type Tracker {
   claim @passed_moment == whole_moment(@burns[..@passed])
   claim @passed_moment.abs() <= @passed_mass * max_arm
 
-pub fn Tracker.new(takeoff: Takeoff, burns: [Burn]) -> Tracker { Tracker { takeoff, burns } }
+pub fn Tracker.new(takeoff: StateInRange, burns: [Burn]) -> Tracker { Tracker { takeoff, burns } }
 
 pub fn Tracker.advance_to(edit self, step: Mass) -> State {
   proved require @step <= step <= total(@burns)

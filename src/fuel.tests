@@ -5,7 +5,7 @@ test "a tank gives up to all that it holds" {
 }
 
 test "each tenth leaves with the arm of its own burn" {
-  takeoff = Takeoff { mass: 10, moment: 100 }
+  takeoff = State { mass: 10, moment: 100 }
   burns = [Burn { amount: 2, arm: 5 }, Burn { amount: 0, arm: 99 }, Burn { amount: 2, arm: -1 }]
   var tracker = Tracker.new(takeoff, burns)
   for step, moment in [100, 95, 90, 91, 92] {
@@ -14,4 +14,4 @@ test "each tenth leaves with the arm of its own burn" {
   }
 }
 
-expect state_at(Takeoff { mass: 1, moment: -7 }, [], 0) == State { mass: 1, moment: -7 }
+expect state_at(State { mass: 1, moment: -7 }, [], 0) == State { mass: 1, moment: -7 }

@@ -1,13 +1,13 @@
 // Gathers the records, with the checks that need more than one line, and makes a flight of them.
 import ./envelope
 import ./flight { Flight }
-import ./fuel { Burn, Takeoff }
+import ./fuel { Burn }
 import ./grammar { Entry }
 import ./polygon { Vertex }
 import ./records { LineProblem, Record }
 import ./rules
 import ./sheet { Bounds, Phase, Sheet }
-import ./units { Arm, Mass, State, max_arm, max_mass }
+import ./units { Arm, Mass, State, StateInRange, max_arm, max_mass }
 
 // An envelope's problem names its phase, or none for the main envelope.
 pub type PlanProblem =
@@ -264,7 +264,7 @@ pub fn Plan.finish(take self) -> Flight {
   zero_fuel = add_up(items, :zero_fuel)
 
   load_sheet = if @is_load_sheet { some(Sheet(ramp, zero_fuel, @bounds)) } else { none }
-  Flight.new(@vertices, Takeoff { mass: takeoff.mass, moment: takeoff.moment }, @burns, load_sheet)
+  Flight.new(@vertices, takeoff, @burns, load_sheet)
 }
 
 fn check_envelope(vertices: [Vertex], phase: Phase?) {
@@ -281,15 +281,11 @@ fn is_weightless(items: [Item], phase: Phase) -> Bool {
 }
 
 // Fails as soon as the mass passes its limit, since the moment could overflow after that.
-fn add_up(items: [Item], phase: Phase) -> State {
+fn add_up(items: [Item], phase: Phase) -> StateInRange {
   claim if mass_in(items, phase) > max_mass {
     fails :too_heavy
   } else {
     succeeds and result.mass == mass_in(items, phase) and result.moment == moment_in(items, phase)
-  }
-
-  claim if succeeds {
-    0 <= result.mass <= max_mass and result.moment.abs() <= fuel.max_moment
   }
 
   var mass: Mass = 0, moment = 0

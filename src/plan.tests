@@ -9,7 +9,7 @@ fn read(input: Str) -> Flight {
 test "takeoff adds up every load and tank, and burns keep their order and their tanks' arms" {
   found =
     read("tank a 2 -1\nburn a 1\nload A 3 2\ntank b 1 4\nburn b 1\nburn a 0\nburn a 1\n{triangle}")
-  expect found.takeoff == Takeoff { mass: 60, moment: 80_000 }
+  expect found.takeoff == State { mass: 60, moment: 80_000 }
   expect found.burns.map(burn => (burn.amount, burn.arm)) == [(10, -1000), (10, 4000), (10, -1000)]
 }
 
@@ -53,7 +53,7 @@ test "loads whose moment would pass 64 bits are just too heavy" {
 test "each taxi leaves at its own tank's arm, and zero-fuel is the loads alone" {
   found = read("tank a 2 -1\ntaxi a 1\nload A 3 2\ntank b 1 4\ntaxi b 0.2\ntaxi b 0.3\n{triangle}")
   expect found.sheet?.ramp == State { mass: 60, moment: 80_000 }
-  expect found.takeoff == Takeoff { mass: 45, moment: 70_000 }
+  expect found.takeoff == State { mass: 45, moment: 70_000 }
   expect found.sheet?.zero_fuel == State { mass: 30, moment: 60_000 }
   expect found.burns.is_empty()
 }
@@ -117,7 +117,7 @@ test "a tank's change is its fuel at the ramp, and what was drawn stays drawn" {
   plan = "{triangle}load a 3 2\ntank t 10 -1\ntaxi t 1\nburn t 2\nchange t 5\n"
   found = read(plan)
   expect found.sheet?.ramp == State { mass: 80, moment: 10_000 }
-  expect found.takeoff == Takeoff { mass: 70, moment: 20_000 }
+  expect found.takeoff == State { mass: 70, moment: 20_000 }
   expect found.sheet?.zero_fuel == State { mass: 30, moment: 60_000 }
   expect found.burns == [Burn { amount: 20, arm: -1000 }]
   expect read("{plan}burn t 2").last_step == 40

@@ -3,12 +3,17 @@ import ./layout
 
 pub const max_mass = 20_000_000
 pub const max_arm = 100_000_000
+const max_moment = max_mass * max_arm
 
 pub type Mass = Int where 0 <= it <= max_mass
 pub type Arm = Int where -max_arm <= it <= max_arm
 
-// An aircraft's mass and moment at one step. Its CG is the exact fraction moment / mass.
+// An aircraft's mass and moment at one step or phase. Its CG is the exact fraction moment / mass.
 pub data State { mass: Int, moment: Int }
+
+// A state that a plan can add up to. No burn from it can make the moment overflow.
+pub type StateInRange = State
+  where 0 <= it.mass <= max_mass and -max_moment <= it.moment <= max_moment
 
 // Returns moment / mass to the nearest integer, with ties away from zero (R11).
 pub fn rounded_cg(moment: Int, mass: Int) -> Int {
