@@ -1,9 +1,9 @@
-// Checks every step of a flight against its main envelope, and gives the verdict (R6, R9, R10).
+// Checks every step and phase of a flight, and gives the verdict (R6, R9, R10, R12).
 import ./envelope { meets_r8 }
 import ./fuel { Burn, Tracker }
 import ./polygon { Vertex }
 import ./runs { Run }
-import ./sheet { Phase, Sheet, Weighing }
+import ./sheet { Bounds, Phase, Sheet, Weighing }
 import ./units { Mass, State, StateInRange }
 
 // The steps run from 0 to last_step, which is the total burn.
@@ -31,15 +31,10 @@ pub fn Flight.new(
   Flight { envelope, takeoff, burns, last_step, sheet }
 }
 
-pub data Position { state: State, is_inside: Bool } where state.mass > 0
 pub data Excursion { steps: Run, start: State } where start.mass > 0
 
-pub data Findings {
-  takeoff: Position,
-  landing: Position,
-  excursions: List<Excursion>,
-  phases: List<Weighing>,  // This is empty unless the plan is a load sheet.
-}
+// The phases are in their order. A load sheet has all four, and any other plan takeoff and landing.
+pub data Findings { phases: List<Weighing>, excursions: List<Excursion> }
 
 pub fn Findings.is_inside(self) -> Bool {
   @excursions.is_empty() and @phases.all(weighing => weighing.status() is not :outside)
@@ -55,18 +50,30 @@ pub fn Flight.check(self) -> Findings {
   claim never panics
 
   outside = runs.find_outside(@answers())
-  takeoff = @position_at(0)
-  landing = @position_at(@last_step)
-  phases = if @sheet is some(given) { given.check(takeoff, landing) } else { [] }
-  Findings { takeoff, landing, excursions: @excursions(outside), phases }
+  Findings { phases: @weigh_phases(), excursions: @excursions(outside) }
 }
 
-fn Flight.position_at(self, step: Mass) -> Position {
+fn Flight.weigh_phases(self) -> List<Weighing> {
+  claim @has_phases(result)
+
+  takeoff = @weigh_step(:takeoff, 0)
+  landing = @weigh_step(:landing, @last_step)
+  given = @sheet else return [takeoff, landing]
+  [@weigh(:ramp, given.ramp, none), takeoff, landing, @weigh(:zero_fuel, given.zero_fuel, none)]
+}
+
+fn Flight.weigh_step(self, phase: Phase, step: Mass) -> Weighing {
   proved require step <= @last_step
-  claim @is_position_at(step, result)
 
   state = fuel.state_at(@takeoff, @burns, step)
-  Position { state, is_inside: polygon.contains(@envelope, state) }
+  @weigh(phase, state, polygon.contains(@envelope, state))
+}
+
+fn Flight.weigh(self, phase: Phase, state: State, is_in_main_envelope: Bool?) -> Weighing {
+  require state.mass > 0
+
+  bounds = if @sheet is some(given) { given.bounds[Int(phase)] } else { Bounds {} }
+  bounds.weigh(phase, state, is_in_main_envelope)
 }
 
 // Returns whether each step is inside.
@@ -95,33 +102,44 @@ fn Flight.excursions(self, outside: [Run]) -> List<Excursion> {
   excursions
 }
 
-// Takeoff and landing are right. The excursions are exactly the longest runs of outside steps, in
-// order, and each has the state at its first step. A load sheet has all four phases, in order.
+// The phases are right. The excursions are exactly the longest runs of outside steps, in order, and
+// each has the state at its first step.
 pub spec fn Flight.has_findings(self, findings: Findings) -> Bool {
   outside = steps_of(findings.excursions)
-  @is_position_at(0, findings.takeoff)
-    and @is_position_at(@last_step, findings.landing)
+  @has_phases(findings.phases)
     and (every step in 0..=@last_step { runs.covers(outside, step) == not @is_inside_at(step) })
     and runs.are_apart(outside, @last_step + 1)
     and (every excursion in findings.excursions {
       @is_state_at(excursion.steps.from, excursion.start)
     })
-    and if @sheet is some(given) {
-      findings.phases.size == 4
-        and every phase: Phase { @is_weighing(given, phase, findings.phases[Int(phase)]) }
-    } else {
-      findings.phases.size == 0
-    }
+}
+
+spec fn Flight.has_phases(self, phases: [Weighing]) -> Bool {
+  wanted: [Phase] = if @sheet is none {
+    [:takeoff, :landing]
+  } else {
+    [:ramp, :takeoff, :landing, :zero_fuel]
+  }
+
+  phases.size == wanted.size and every i, found in phases {
+    found.phase == wanted[i] and @is_weighing(found) and @were_bounds_applied(found)
+  }
+}
+
+// A plan that isn't a load sheet has no bounds.
+spec fn Flight.were_bounds_applied(self, found: Weighing) -> Bool {
+  given = @sheet else return found.limit is none and found.is_in_own_envelope is none
+  given.was_applied(found)
 }
 
 // R12: the main envelope judges takeoff and landing, and no other phase.
-spec fn Flight.is_weighing(self, given: Sheet, phase: Phase, found: Weighing) -> Bool {
-  found.phase == phase and given.was_applied(found) and match phase {
-    :ramp => found.state == given.ramp and found.is_in_main_envelope is none
+spec fn Flight.is_weighing(self, found: Weighing) -> Bool {
+  match found.phase {
+    :ramp => found.state == @sheet?.ramp and found.is_in_main_envelope is none
     :takeoff => @is_state_at(0, found.state) and found.is_in_main_envelope == @is_inside_at(0)
     :landing => @is_state_at(@last_step, found.state)
       and found.is_in_main_envelope == @is_inside_at(@last_step)
-    :zero_fuel => found.state == given.zero_fuel and found.is_in_main_envelope is none
+    :zero_fuel => found.state == @sheet?.zero_fuel and found.is_in_main_envelope is none
   }
 }
 
@@ -151,8 +169,4 @@ spec fn Flight.is_inside_at(self, step: Int) -> Bool {
 
 spec fn Flight.is_state_at(self, step: Int, state: State) -> Bool {
   state.mass == @mass_at(step) and state.moment == @moment_at(step)
-}
-
-spec fn Flight.is_position_at(self, step: Int, position: Position) -> Bool {
-  @is_state_at(step, position.state) and position.is_inside == @is_inside_at(step)
 }

@@ -12,8 +12,9 @@ fn check_example(take burns: List<Burn>) -> Findings {
 
 test "an excursion is found between a takeoff and a landing that are both inside" {
   findings = check_example([Burn { amount: 1000, arm: 1500 }, Burn { amount: 1000, arm: 3500 }])
-  expect findings.takeoff.is_inside and findings.landing.is_inside and not findings.is_inside()
-  expect findings.landing.state == State { mass: 8000, moment: 20_000_000 }
+  [takeoff, landing] = findings.phases else panic("a plain plan has two phases")
+  expect takeoff.status() is :inside and landing.status() is :inside and not findings.is_inside()
+  expect landing.state == State { mass: 8000, moment: 20_000_000 }
   expect findings.excursions == [
     Excursion {
       steps: Run { from: 910, to: 1111 },
@@ -29,5 +30,6 @@ test "the same fuel stays inside if it's burned in alternating halves" {
 
 test "with no burn, takeoff is the landing" {
   findings = check_example([])
-  expect findings.takeoff == findings.landing and findings.is_inside()
+  [takeoff, landing] = findings.phases else panic("a plain plan has two phases")
+  expect landing == Weighing { ..takeoff, phase: :landing } and findings.is_inside()
 }

@@ -1,5 +1,5 @@
 // Standard output in the spec's own terms, for the claims about printing. None of this runs.
-import ./flight { Excursion, Findings, Position }
+import ./flight { Excursion, Findings }
 import ./grammar
 import ./sheet { Phase, Weighing }
 import ./units { State }
@@ -9,8 +9,7 @@ pub spec fn report(findings: Findings) -> [u8] {
 }
 
 pub spec fn opening(findings: Findings) -> [u8] {
-  if findings.phases.size > 0 { return findings.phases.flat_map(found => phase_line(found)) }
-  "takeoff " + position(findings.takeoff) + "\n" + "landing " + position(findings.landing) + "\n"
+  findings.phases.flat_map(found => phase_line(found))
 }
 
 pub spec fn phase_line(found: Weighing) -> [u8] {
@@ -75,10 +74,6 @@ spec fn verdict_line(findings: Findings) -> [u8] {
   is_outside = findings.excursions.size > 0
     or any found in findings.phases { found.fails_a_check() }
   if is_outside { "verdict outside\n" } else { "verdict inside\n" }
-}
-
-pub spec fn position(at: Position) -> [u8] {
-  mass_and_cg(at.state) + if at.is_inside { " inside" } else { " outside" }
 }
 
 pub spec fn mass_and_cg(state: State) -> [u8] {

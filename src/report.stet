@@ -1,16 +1,12 @@
 // Writes a flight's findings as the lines of standard output.
-import ./flight { Excursion, Findings, Position }
+import ./flight { Excursion, Findings }
 import ./layout
 import ./sheet { Weighing }
 import ./units { State, arm_text, margin_text, mass_text, rounded_cg }
 
-// Returns the takeoff and landing lines, or a load sheet's line for each phase.
+// Returns a line for each phase.
 pub fn opening(findings: Findings) -> Text {
   claim result.bytes == layout.opening(findings)
-
-  if findings.phases.is_empty() {
-    return "takeoff {position_text(findings.takeoff)}\nlanding {position_text(findings.landing)}\n"
-  }
 
   var text = ""
   for weighing in findings.phases { text.add(phase_line(weighing)) }
@@ -56,12 +52,6 @@ fn envelope_line(weighing: Weighing) -> Text {
 
   is_inside = weighing.is_in_own_envelope else return ""
   "envelope {weighing.phase.word} {side_word(is_inside)}\n"
-}
-
-fn position_text(position: Position) -> Text {
-  claim result.bytes == layout.position(position)
-
-  "{state_text(position.state)} {side_word(position.is_inside)}"
 }
 
 fn state_text(state: State) -> Text {

@@ -1,6 +1,5 @@
-// Checks the four phases of a load sheet (R12 to R14).
+// Holds what a load sheet asks of each phase, and checks a phase against that (R13, R14).
 import ./envelope
-import ./flight { Position }
 import ./polygon { Vertex }
 import ./units { Mass, State }
 
@@ -21,7 +20,6 @@ pub type Sheet {
   pub readonly bounds: [Bounds; 4],  // These are in the phases' order.
 }
   claim @ramp.mass > 0 and @zero_fuel.mass > 0
-  // Only a Sheet can be checked, so no phase is ever judged by a bad envelope.
   claim every asked in @bounds { asked.is_valid() }
 
 pub fn Sheet.new(ramp: State, zero_fuel: State, take bounds: [Bounds; 4]) -> Sheet {
@@ -42,27 +40,19 @@ pub data Weighing {
 
 pub type Status = inside | outside | unchecked
 
-// Returns the phases in their order.
-pub fn Sheet.check(self, takeoff: Position, landing: Position) -> List<Weighing> {
-  [
-    @weigh(:ramp, @ramp, none),
-    @weigh(:takeoff, takeoff.state, takeoff.is_inside),
-    @weigh(:landing, landing.state, landing.is_inside),
-    @weigh(:zero_fuel, @zero_fuel, none),
-  ]
-}
-
-fn Sheet.weigh(self, phase: Phase, state: State, is_in_main_envelope: Bool?) -> Weighing {
+pub fn Bounds.weigh(self, phase: Phase, state: State, is_in_main_envelope: Bool?) -> Weighing {
   require state.mass > 0
 
-  bounds = @bounds[Int(phase)]
-  is_in_own_envelope = if bounds.corners.is_empty() {
+  // No phase is ever judged by a bad envelope.
+  proved require @is_valid()
+
+  is_in_own_envelope = if @corners.is_empty() {
     none
   } else {
-    some(polygon.contains(bounds.corners, state))
+    some(polygon.contains(@corners, state))
   }
 
-  Weighing { phase, state, limit: bounds.limit, is_in_own_envelope, is_in_main_envelope }
+  Weighing { phase, state, limit: @limit, is_in_own_envelope, is_in_main_envelope }
 }
 
 pub fn Weighing.meets(self, limit: Mass) -> Bool { @state.mass <= limit }
