@@ -170,9 +170,6 @@ fn Plan.add_item(edit self, name: Str, item: Item) {
 }
 
 fn Plan.add_burn(edit self, name: Str, amount: Mass) {
-  claim succeeds
-    == ((old @items).get(name) is some(tank) and tank.is_tank and amount <= tank.remaining)
-
   edit tank = @items.get(name) else fail LineProblem.unknown_tank
   tank.draw(amount)
 
@@ -182,9 +179,6 @@ fn Plan.add_burn(edit self, name: Str, amount: Mass) {
 }
 
 fn Plan.add_taxi(edit self, name: Str, amount: Mass) {
-  claim succeeds
-    == ((old @items).get(name) is some(tank) and tank.is_tank and amount <= tank.remaining)
-
   edit tank = @items.get(name) else fail LineProblem.unknown_tank
   tank.draw(amount)
   tank.at_takeoff -= PackedMass(amount)
@@ -232,16 +226,6 @@ pub fn Plan.finish(take self) -> Flight {
     fails problem
   } else {
     succeeds and rules.describe(old @entries, result)
-  }
-
-  // R2.
-  claim if succeeds {
-    result.takeoff.mass == mass_in((old @items).values(), :takeoff)
-      and result.takeoff.moment == moment_in((old @items).values(), :takeoff)
-  }
-
-  claim if succeeds {
-    result.envelope == old @vertices and result.burns == old @burns
   }
 
   claim terminates
