@@ -79,7 +79,7 @@ pub proof fn no_fuel_is_used_twice(lines: [[u8]], tank: [u8]) {
     no_fuel_is_used_twice(earlier, tank)
     if rules.after_lines(earlier) returns entries
         and grammar.entry(line) returns some(:change(name, mass)) {
-      rules.other_names_are_kept(entries, name, mass)
+      rules.only_the_named_mass_changes(entries, name, mass)
     }
   }
 }

@@ -58,6 +58,9 @@ fn Item.draw(edit self, amount: Mass) {
 // What's been taxied and burned stays drawn, so the new mass has to cover it.
 fn Item.change_mass(edit self, mass: Mass) {
   proved require @remaining <= @at_takeoff <= @mass
+
+  // The item's moment at takeoff moves by just the added mass at its arm. The prover doesn't
+  // multiply this out by itself, and needs it to keep Plan's claim on the takeoff moment.
   claim if succeeds {
     @at_takeoff * @arm == old @at_takeoff * @arm + (mass - old @mass) * @arm
   }
@@ -209,16 +212,16 @@ fn Plan.change_mass(edit self, name: Str, mass: Mass) {
     succeeds and @entries == rules.with_mass(old @entries, name.bytes, mass)
   }
 
+  // Any other record is added at the end, but a change rewrites an earlier one. So it takes
+  // induction to show that Plan's claims still hold, and these lemmas supply it.
   proof rules.other_records_are_kept(@entries, name.bytes, mass)
   proof rules.draws_keep_their_arms(@entries, name.bytes, mass)
-  proof rules.other_names_are_kept(@entries, name.bytes, mass)
+  proof rules.only_the_named_mass_changes(@entries, name.bytes, mass)
   proof rules.sums_move_by_the_difference(@entries, name.bytes, mass)
+
   edit item = @items.get(name) else fail LineProblem.unknown_name
-  spec added = (mass - item.mass) * item.arm
   item.change_mass(mass)
   @entries = proof_only(rules.with_mass(@entries, name.bytes, mass))
-  prove rules.takeoff_moment(@entries) == rules.takeoff_moment(old @entries) + added
-  prove moment_in(@items.values(), :takeoff) == moment_in((old @items).values(), :takeoff) + added
 }
 
 pub fn Plan.finish(take self) -> Flight {

@@ -35,7 +35,7 @@ test "an envelope has 3 to 100 vertices" {
   expect read(each("point 0 0", "point 0 0\npoint 0 0")) fails :short_envelope(none)
 }
 
-test "the envelope is checked first, then the landing mass, then the takeoff mass" {
+test "the envelope is checked first, then the landing mass, then the ramp mass" {
   heavy = "tank a 2000000 1\ntank b 0.1 1\nburn a 2000000\n"
   expect read("{triangle}point 0 0\n{heavy}burn b 0.1") fails :bad_envelope(none)
   expect read("{triangle}{heavy}burn b 0.1") fails :no_mass

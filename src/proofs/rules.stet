@@ -42,7 +42,9 @@ proof fn arm_is_kept(entries: [Entry], name: [u8], mass: Mass, tank: [u8]) {
   }
 }
 
-pub proof fn other_names_are_kept(entries: [Entry], name: [u8], mass: Mass) {
+// The load or tank with this name gets the new mass and keeps its arm. The others are as they were,
+// and so is what's been drawn from each tank.
+pub proof fn only_the_named_mass_changes(entries: [Entry], name: [u8], mass: Mass) {
   spec changed = with_mass(entries, name, mass)
   claim every other: [u8] { burned_from(changed, other) == burned_from(entries, other) }
   claim every other: [u8] { taxied_from(changed, other) == taxied_from(entries, other) }
@@ -55,7 +57,7 @@ pub proof fn other_names_are_kept(entries: [Entry], name: [u8], mass: Mass) {
   }
 
   if entries.size > 0 {
-    other_names_are_kept(entries[..entries.size - 1], name, mass)
+    only_the_named_mass_changes(entries[..entries.size - 1], name, mass)
   }
 }
 
