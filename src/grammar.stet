@@ -1,6 +1,6 @@
-// The input format in the spec's own terms, for the claims in records.stet. None of this runs. It
-// shares no helper with the parser, and states the limits again, so that one slip can't change
-// both.
+// The input format in the spec's own terms. Every claim about lines, records or written numbers
+// rests on it, and none of it runs. It shares no helper with the parser, and states the limits
+// again, so that one slip can't change both.
 import ./polygon { Vertex }
 import ./records { LineProblem }
 import ./sheet { Phase }
@@ -37,27 +37,17 @@ pub spec fn entry_before_lf(line: [u8]) -> Entry? fails LineProblem {
   if fields.size < size { fail :missing_field }
   if fields.size > size { fail :extra_field }
 
-  if keyword == "point" {
-    return :point(Vertex { arm: arm(fields[1]), mass: mass(fields[2]) })
+  match keyword {
+    "point" => :point(Vertex { arm: arm(fields[1]), mass: mass(fields[2]) })
+    "load" => :load(name(fields[1]), mass(fields[2]), arm(fields[3]))
+    "tank" => :tank(name(fields[1]), mass(fields[2]), arm(fields[3]))
+    "burn" => :burn(name(fields[1]), mass(fields[2]))
+    "taxi" => :taxi(name(fields[1]), mass(fields[2]))
+    "limit" => :limit(phase(fields[1]), mass(fields[2]))
+    "corner" => :corner(phase(fields[1]), Vertex { arm: arm(fields[2]), mass: mass(fields[3]) })
+    "change" => :change(name(fields[1]), mass(fields[2]))
+    else => fail :unknown_record
   }
-
-  if keyword == "load" {
-    return :load(name(fields[1]), mass(fields[2]), arm(fields[3]))
-  }
-
-  if keyword == "tank" {
-    return :tank(name(fields[1]), mass(fields[2]), arm(fields[3]))
-  }
-
-  if keyword == "corner" {
-    return :corner(phase(fields[1]), Vertex { arm: arm(fields[2]), mass: mass(fields[3]) })
-  }
-
-  if keyword == "taxi" { return :taxi(name(fields[1]), mass(fields[2])) }
-  if keyword == "limit" { return :limit(phase(fields[1]), mass(fields[2])) }
-  if keyword == "change" { return :change(name(fields[1]), mass(fields[2])) }
-
-  :burn(name(fields[1]), mass(fields[2]))
 }
 
 // There's a CR after a `#`, and it isn't the one that's dropped.
@@ -86,10 +76,11 @@ pub spec fn is_blank(byte: u8) -> Bool { byte == ' ' or byte == '\t' }
 
 // How many fields a record has, with its keyword.
 spec fn record_size(keyword: [u8]) -> Int? {
-  if keyword == "point" or keyword == "burn" or keyword == "taxi" or keyword == "limit" { return 3 }
-  if keyword == "change" { return 3 }
-  if keyword == "load" or keyword == "tank" or keyword == "corner" { return 4 }
-  none
+  match keyword {
+    "point" | "burn" | "taxi" | "limit" | "change" => 3
+    "load" | "tank" | "corner" => 4
+    else => none
+  }
 }
 
 // 1 to 32 ASCII letters, digits, `_` or `-`.

@@ -1,5 +1,5 @@
-// What a list of records means, and when the spec refuses one (R2 to R5, R15), for the claims
-// in plan.stet. None of this runs. It works everything out from the records, and keeps no state.
+// What a list of records means, and when the spec refuses one (R2 to R5, R15), for the claims about
+// a plan. None of this runs. It works everything out from the records, and keeps no state.
 import ./envelope
 import ./flight { Flight }
 import ./fuel { Burn }
