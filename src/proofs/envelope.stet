@@ -169,7 +169,7 @@ proof fn edges_on_one_line_touch(a: Edge, b: Edge, at: Places) {
 
   // The ranges overlap, so either an end of b is within a's range,
   arm_decides(a, b.from)
-  arm_decides(a, b.to)
+  arm_decides(a, b.to)  // The argument covers both ends, though the prover needs only one.
 
   // or an end of a is within b's.
   arm_decides(b, a.from)
