@@ -33,10 +33,10 @@ inline fn relate(from: Vertex, to: Vertex, state: State) -> Relation {
     (result is :counts) == edge_counts(from, to, point_of(state))
   }
 
-  (low, high) = if from.mass <= to.mass { (from, to) } else { (to, from) }
   mass = state.mass
-  if mass < low.mass or mass > high.mass { return :misses }
+  if mass < min(from.mass, to.mass) or mass > max(from.mass, to.mass) { return :misses }
 
+  (low, high) = if from.mass <= to.mass { (from, to) } else { (to, from) }
   rise = high.mass - low.mass
   if rise == 0 {
     is_between = min(low.arm, high.arm) * mass <= state.moment <= max(low.arm, high.arm) * mass
